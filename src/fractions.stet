@@ -1,0 +1,93 @@
+// Exact fractions of any size, and how they are read and written.
+import big { Integer, Nat }
+import system
+
+const decimal_places = 4
+
+// A longer exponent would let a few bytes of input fill the memory.
+const max_exponent = 999
+
+// Fractions aren't kept in lowest terms, so compare them with `compare` and not with `==`.
+pub data Fraction { numerator: Integer, denominator: Integer } where denominator.sign() > 0
+
+pub fn Fraction.whole(number: Int) -> Fraction {
+  Fraction { numerator: Integer.from_int(number), denominator: Integer.from_int(1) }
+}
+
+pub fn Fraction.sign(self) -> Int { @numerator.sign() }
+
+// Returns -1, 0 or 1, as this fraction is less than, equal to or greater than the other.
+pub fn Fraction.compare(self, other: Fraction) -> Int {
+  @numerator.mul(other.denominator).compare(other.numerator.mul(@denominator))
+}
+
+pub fn Fraction.times(self, factor: Integer) -> Fraction {
+  Fraction { numerator: @numerator.mul(factor), denominator: @denominator }
+}
+
+pub fn Fraction.over(self, divisor: Integer) -> Fraction {
+  require divisor.sign() > 0
+
+  Fraction { numerator: @numerator, denominator: @denominator.mul(divisor) }
+}
+
+// Divides a number by one of its factors.
+pub fn divide_exactly(multiple: Integer, factor: Integer) -> Integer {
+  claim result.value() * factor.value() == multiple.value()
+
+  division = multiple.div_rem_truncated(factor) else panic("a factor isn't zero")
+  if not division.remainder.is_zero() { panic("a factor leaves no remainder") }
+  division.quotient
+}
+
+pub fn gcd(a: Integer, b: Integer) -> Integer { a.magnitude.gcd(b.magnitude).to_integer() }
+
+fn power_of_ten(exponent: Size) -> Integer { Integer.from_int(10).pow(exponent) }
+
+fn parse_digits(text: Str) -> Integer? {
+  number = try Nat.parse_decimal(text, system.no_limit)
+  number.to_integer()
+}
+
+fn parse_decimal(text: Str) -> Fraction? {
+  (whole, after_point) = text.cut('.')
+  places = after_point else ""
+  Fraction { numerator: try parse_digits(whole + places), denominator: power_of_ten(places.size) }
+}
+
+// Reads a number that has no sign, such as 12, 0.25, 2.5e-3 or 1/3.
+pub fn Fraction.parse(text: Str) -> Fraction? {
+  if text.cut('/') is (above, some(below)) {
+    denominator = try parse_digits(below)
+    if denominator.is_zero() { return none }
+    return Fraction { numerator: try parse_digits(above), denominator }
+  }
+
+  lowered = text.lower_ascii()
+  (digits, some(exponent_text)) = lowered.cut('e') else return parse_decimal(text)
+  number = try parse_decimal(digits)
+  exponent = try exponent_text.to_int()
+  if not (-max_exponent <= exponent <= max_exponent) { return none }
+  factor = power_of_ten(exponent.abs())
+  if exponent < 0 { number.over(factor) } else { number.times(factor) }
+}
+
+// Writes the fraction in lowest terms, as in 3 or 5/18.
+pub fn Fraction.exact_text(self) -> Text {
+  common = gcd(@numerator, @denominator)
+  above = divide_exactly(@numerator, common)
+  if common == @denominator { "{above}" } else { "{above}/{divide_exactly(@denominator, common)}" }
+}
+
+// Writes the fraction as a decimal. A ~ marks one that was rounded, so that a small error can't
+// pass for none.
+pub fn Fraction.decimal_text(self) -> Text {
+  require @sign() >= 0
+
+  scaled = @numerator.mul(power_of_ten(decimal_places))
+  rounded = scaled.div_rounded(@denominator, :half_even) else panic("a denominator isn't zero")
+  mark = if rounded.mul(@denominator) == scaled { "" } else { "~" }
+  digits = rounded.decimal().pad_start(decimal_places + 1, '0')
+  point = digits.size - decimal_places
+  "{mark}{digits[..point]}.{digits[point..]}"
+}
