@@ -1,0 +1,106 @@
+// The model of the river: its flow is the background flow, plus one copy of the response for each
+// unit of rain, starting in the hour when that rain fell.
+import big { Integer }
+import ./fractions { Fraction }
+import ./series { Series }
+
+// One storm's record, hour by hour. A missing reading is none.
+//
+// Rain and flow have been multiplied by one common scale that makes them whole numbers. That scales
+// the errors and the predicted flows with them, and leaves the response as it is.
+pub data Storm { background: Integer, rain: List<Integer>, flow: List<Integer?> }
+
+// No rain falls outside the record.
+pub spec fn rain_in(rain: [Integer], hour: Int) -> Int {
+  if 0 <= hour < rain.size { rain[hour].value() } else { 0 }
+}
+
+// The flow that the rain adds in one hour. Like the errors below, it's multiplied by the response's
+// denominator.
+pub spec fn runoff_of(rain: [Integer], response: Series, hour: Int) -> Int {
+  range_list(0, response.numerators.size)
+    .sum(lag => rain_in(rain, hour - lag) * response.numerators[lag].value())
+}
+
+// How far the modeled flow is from one hour's reading. A missing reading adds no error.
+pub spec fn hour_error(storm: Storm, response: Series, hour: Int) -> Int {
+  if not (0 <= hour < storm.flow.size) { return 0 }
+  reading = storm.flow[hour] else return 0
+  observed = (reading.value() - storm.background.value()) * response.denominator.value()
+  modeled = runoff_of(storm.rain, response, hour)
+  max(observed - modeled, modeled - observed)
+}
+
+pub spec fn storm_error(storm: Storm, response: Series) -> Int {
+  range_list(0, storm.flow.size).sum(hour => hour_error(storm, response, hour))
+}
+
+pub spec fn reproduces(storm: Storm, response: Series) -> Bool {
+  every hour in 0..storm.flow.size {
+    if storm.flow[hour] is some(reading) {
+      reading.value() * response.denominator.value()
+        == storm.background.value() * response.denominator.value()
+          + runoff_of(storm.rain, response, hour)
+    }
+  }
+}
+
+fn runoff(rain: [Integer], response: Series, hour: Int) -> Integer {
+  claim result.value() == runoff_of(rain, response, hour)
+
+  var total = Integer.from_int(0)
+  for lag, flow in response.numerators {
+    if rain.get(hour - lag) is some(depth) { total = total.add(depth.mul(flow)) }
+  }
+
+  total
+}
+
+// Returns the sum of the distances between the readings and the modeled flow.
+pub fn Storm.error(self, response: Series) -> Fraction {
+  claim result.numerator.value() == storm_error(self, response)
+  claim result.denominator == response.denominator
+  claim (result.numerator.value() == 0) == reproduces(self, response)
+
+  var total = Integer.from_int(0)
+  for hour, flow in @flow {
+    reading = flow else continue
+    observed = reading.sub(@background).mul(response.denominator)
+    total = total.add(observed.sub(runoff(@rain, response, hour)).abs())
+  }
+
+  Fraction { numerator: total, denominator: response.denominator }
+}
+
+pub fn is_exact(storms: [Storm], response: Series) -> Bool {
+  claim result == every storm in storms { reproduces(storm, response) }
+
+  storms.all(storm => storm.error(response).numerator.is_zero())
+}
+
+// Returns the river's flow in each hour, until the last of the rain has run off.
+pub fn predict(rain: [Integer], background: Integer, response: Series) -> Series {
+  require rain.size > 0
+
+  claim result.denominator == response.denominator
+  claim result.numerators.size == rain.size + response.numerators.size - 1
+  claim every hour, flow in result.numerators {
+    flow.value()
+      == background.value() * response.denominator.value() + runoff_of(rain, response, hour)
+  }
+
+  // Rain never lowers the river.
+  claim if rain.all(depth => depth.value() >= 0)
+      and response.numerators.all(flow => flow.value() >= 0) {
+    every flow in result.numerators {
+      flow.value() >= background.value() * response.denominator.value()
+    }
+  }
+
+  steady = background.mul(response.denominator)
+  hours = rain.size + response.numerators.size - 1
+  Series {
+    numerators: List.filled_by(hours, hour => steady.add(runoff(rain, response, hour))),
+    denominator: response.denominator,
+  }
+}
