@@ -31,6 +31,14 @@ pub fn Fraction.over(self, divisor: Integer) -> Fraction {
   Fraction { numerator: @numerator, denominator: @denominator.mul(divisor) }
 }
 
+// The library doesn't say this itself, but it follows from what `is_zero` claims.
+pub proof fn sign_follows_value(number: Integer) {
+  claim (number.sign() < 0) == (number.value() < 0)
+  claim (number.sign() > 0) == (number.value() > 0)
+
+  prove number.is_zero() == (number.value() == 0)
+}
+
 // Divides a number by one of its factors.
 pub fn divide_exactly(multiple: Integer, factor: Integer) -> Integer {
   claim result.value() * factor.value() == multiple.value()

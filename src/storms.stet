@@ -9,6 +9,9 @@ import ./series { Series }
 // Rain and flow have been multiplied by one common scale that makes them whole numbers. That scales
 // the errors and the predicted flows with them, and leaves the response as it is.
 pub data Storm { background: Integer, rain: List<Integer>, flow: List<Integer?> }
+  where rain.size == flow.size
+
+pub fn Storm.first_rain(self) -> Size? { @rain.find_where(depth => not depth.is_zero()) }
 
 // No rain falls outside the record.
 pub spec fn rain_in(rain: [Integer], hour: Int) -> Int {
