@@ -38,6 +38,10 @@ pub spec fn storm_error(storm: Storm, response: Series) -> Int {
   range_list(0, storm.flow.size).sum(hour => hour_error(storm, response, hour))
 }
 
+pub spec fn error_of_all(storms: [Storm], response: Series) -> Int {
+  storms.sum(storm => storm_error(storm, response))
+}
+
 pub spec fn reproduces(storm: Storm, response: Series) -> Bool {
   every hour in 0..storm.flow.size {
     if storm.flow[hour] is some(reading) {

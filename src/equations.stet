@@ -1,0 +1,71 @@
+// The storms as a system of linear equations in the response, one for each reading.
+import big { Integer }
+import ./series { Series }
+import ./storms { Storm, error_of_all, hour_error, rain_in, runoff_of, storm_error }
+
+// `rain[lag]` fell `lag` hours before the reading. `runoff` is the reading minus the background
+// flow, and may be negative.
+pub data Equation { rain: List<Integer>, runoff: Integer }
+
+pub spec fn modeled(equation: Equation, response: Series) -> Int {
+  range_list(0, response.numerators.size)
+    .sum(lag => rain_in(equation.rain, lag) * response.numerators[lag].value())
+}
+
+// How far the response is from meeting the equation, times the response's denominator.
+pub spec fn miss(equation: Equation, response: Series) -> Int {
+  residual = equation.runoff.value() * response.denominator.value() - modeled(equation, response)
+  max(residual, -residual)
+}
+
+pub spec fn total_miss(equations: [Equation], response: Series) -> Int {
+  equations.sum(equation => miss(equation, response))
+}
+
+fn equation_at(storm: Storm, hour: Size, hours: Size) -> Equation? {
+  claim (result is none) == (storm.flow[hour] is none)
+  claim if result is some(equation) {
+    every response: Series {
+      if response.numerators.size == hours {
+        miss(equation, response) == hour_error(storm, response, hour)
+      }
+    }
+  }
+
+  reading = try storm.flow[hour]
+  Equation {
+    rain: List.filled_by(hours, lag => if lag <= hour {
+      storm.rain[hour - lag]
+    } else {
+      Integer.from_int(0)
+    }),
+    runoff: reading.sub(storm.background),
+  }
+}
+
+fn storm_equations(storm: Storm, hours: Size) -> List<Equation> {
+  claim every response: Series {
+    if response.numerators.size == hours {
+      total_miss(result, response) == storm_error(storm, response)
+    }
+  }
+
+  var equations = List<Equation>()
+  for hour in 0..storm.flow.size {
+    if equation_at(storm, hour, hours) is some(equation) { equations.push(equation) }
+  }
+
+  equations
+}
+
+pub fn equations_of(storms: [Storm], hours: Size) -> List<Equation> {
+  claim every response: Series {
+    if response.numerators.size == hours {
+      total_miss(result, response) == error_of_all(storms, response)
+    }
+  }
+
+  var equations = List<Equation>()
+  for storm in storms { equations.append(storm_equations(storm, hours)) }
+  equations
+}
