@@ -1,0 +1,237 @@
+// Searches for the response with the least total absolute error, by the simplex method.
+//
+// Each reading is a plane of the responses that match it, and the error is linear between those
+// planes. So the search walks downhill from corner to corner, and follows each edge for as long as
+// the error falls, as Barrodale and Roberts do.
+//
+// When many readings agree, their planes share a corner, where the search could turn forever. So
+// each plane is nudged by a tiny amount, and put back once the best corner is known. The nudges
+// choose the route, and have no effect on the answer.
+import big { Integer }
+import random
+import ./corners { Corner, Normal, unit_vector }
+import ./equations { Equation }
+import ./fractions { Fraction, divide_exactly, gcd }
+import ./series { Series, sum }
+
+const largest_nudge = 1 << 40
+
+// `earliest` and `latest` both have the least error. Of all that do, one has the most flow in the
+// first hour, then in the second and so on, and the other has the least. `weights` has one weight
+// for each equation, for `bounds.least_error`.
+pub data Solution { earliest: Series, latest: Series, weights: Series }
+
+type Tiebreak = earliest | latest
+
+// A floor is where one hour's flow is zero.
+type Kind = floor | volume | reading
+data Plane { kind: Kind, normal: Normal, target: Integer }
+
+// The unknowns are the response's flows times `scale`.
+data Problem { hours: Size, planes: List<Plane>, scale: Integer }
+
+// A way out of a corner, and how fast the error changes along it.
+data Move { edge: Size, direction: List<Integer>, slope: Integer }
+
+// Where a move meets a plane, and how fast it closes the gap.
+data Crossing { plane: Size, distance: Fraction, rate: Integer }
+
+fn Problem.new(equations: [Equation], hours: Size, volume: Fraction) -> Problem {
+  // A factor that all the rain shares would only lengthen every number in the search.
+  var common = Integer.from_int(0)
+  for equation in equations {
+    for depth in equation.rain { common = gcd(common, depth) }
+  }
+
+  if common.is_zero() { common = Integer.from_int(1) }
+
+  var planes = List.filled_by(hours, hour => Plane {
+    kind: :floor,
+    normal: Normal.of(unit_vector(hour, hours)),
+    target: Integer.from_int(0),
+  })
+
+  planes.push(Plane {
+    kind: :volume,
+    normal: Normal.of(List.filled(hours, Integer.from_int(1))),
+    target: volume.numerator.mul(common),
+  })
+
+  for equation in equations {
+    planes.push(Plane {
+      kind: :reading,
+      normal: Normal.of(equation.rain.map(depth => divide_exactly(depth, common))),
+      target: equation.runoff.mul(volume.denominator),
+    })
+  }
+
+  Problem { hours, planes, scale: common.mul(volume.denominator) }
+}
+
+// The response whose whole volume arrives in the first hour.
+fn Problem.first_corner(self) -> Corner {
+  volume_plane = @hours
+  var corner = Corner.of_axes(@hours)
+  corner.pivot(0, volume_plane, @planes[volume_plane].normal)
+  corner
+}
+
+// Returns how far the corner falls short of each plane's target, times its determinant.
+fn Problem.gaps(self, corner: Corner, targets: [Integer]) -> List<Integer> {
+  point = corner.point(targets)
+  List.filled_by(
+    @planes.size,
+    at => targets[at].mul(point.denominator).sub(@planes[at].normal.dot(point.numerators)),
+  )
+}
+
+// Returns, for each edge, how fast it lowers the error of the readings that the corner misses.
+fn Problem.gains(self, corner: Corner, gaps: [Integer]) -> List<Integer> {
+  var pull = List.filled(@hours, Integer.from_int(0))
+  for at, plane in @planes {
+    if plane.kind is not :reading { continue }
+    for term in plane.normal.terms {
+      pull[term.axis] = pull[term.axis].add(term.coefficient.mul_int(gaps[at].sign()))
+    }
+  }
+
+  downhill = Normal.of(pull)
+  corner.edges.map(edge => downhill.dot(edge.direction))
+}
+
+fn Move.improves(self, tiebreak: Tiebreak) -> Bool {
+  if not @slope.is_zero() { return @slope.sign() < 0 }
+  change = @direction.first_where(part => not part.is_zero()) else panic("an edge leads somewhere")
+  (change.sign() > 0) == (tiebreak is :earliest)
+}
+
+fn Move.steepness(self) -> Fraction {
+  Fraction { numerator: @slope.neg(), denominator: sum(@direction.map(part => part.abs())) }
+}
+
+// Returns the steepest move that improves on the corner, or none if the corner is the best.
+fn Problem.best_move(self, corner: Corner, gaps: [Integer], tiebreak: Tiebreak) -> Move? {
+  var best: Move? = none
+  for at, gain in @gains(corner, gaps) {
+    edge = corner.edges[at]
+    move = match @planes[edge.plane].kind {
+      :volume => continue
+      :floor => Move { edge: at, direction: edge.direction, slope: gain.neg() }
+      // A reading can be left on either side, at the cost of missing it.
+      :reading => Move {
+        edge: at,
+        direction: if gain.sign() < 0 {
+          edge.direction.map(part => part.neg())
+        } else {
+          edge.direction
+        },
+        slope: corner.determinant.sub(gain.abs()),
+      }
+    }
+
+    if not move.improves(tiebreak) { continue }
+    if best is some(other) and other.steepness().compare(move.steepness()) >= 0 { continue }
+    best = move
+  }
+
+  best
+}
+
+fn is_nearer(a: Crossing, b: Crossing) -> Bool { a.distance.compare(b.distance) < 0 }
+
+// Returns the plane where a move ends, because a flow reaches zero or the error stops falling.
+fn Problem.end_of(self, move: Move, gaps: [Integer]) -> Size {
+  var crossings = List<Crossing>()
+  for at, plane in @planes {
+    rate = plane.normal.dot(move.direction).mul_int(gaps[at].sign())
+    if rate.sign() <= 0 { continue }
+    distance = Fraction { numerator: gaps[at].abs(), denominator: rate }
+    crossings.push(Crossing { plane: at, distance, rate })
+  }
+
+  var ahead = Heap.of(crossings, is_nearer), slope = move.slope
+  loop {
+    crossing = ahead.pop(is_nearer) else panic("the volume is fixed, so some flow falls to zero")
+
+    // Past a reading, its error grows as fast as it was shrinking.
+    slope = slope.add(crossing.rate.mul_int(2))
+    if @planes[crossing.plane].kind is :floor or slope.sign() >= 0 { return crossing.plane }
+  }
+}
+
+// Moves to the best corner, and returns its gaps. Every step improves on the last, so this ends.
+// Returns none if the nudges left too many planes in one corner, or were so large that the corner
+// they lead to may not be the best without them.
+fn Problem.descend(
+  self,
+  edit corner: Corner,
+  nudged: [Integer],
+  tiebreak: Tiebreak,
+) -> List<Integer>? {
+  loop {
+    gaps = @gaps(corner, nudged)
+    if gaps.count(gap => gap.is_zero()) > @hours { return none }
+
+    move = @best_move(corner, gaps, tiebreak) else {
+      for at, true_gap in @gaps(corner, @targets()) {
+        if true_gap.sign() * gaps[at].sign() < 0 { return none }
+      }
+
+      return gaps
+    }
+
+    plane = @end_of(move, gaps)
+    corner.pivot(move.edge, plane, @planes[plane].normal)
+  }
+}
+
+fn Problem.targets(self) -> List<Integer> { @planes.map(plane => plane.target) }
+
+fn Problem.response_at(self, corner: Corner) -> Series {
+  point = corner.point(@targets())
+  Series { numerators: point.numerators, denominator: point.denominator.mul(@scale) }
+}
+
+// A reading that the best corner misses weighs 1 or -1, by its side. Those that it matches weigh
+// whatever balances the others.
+fn Problem.weights(self, corner: Corner, gaps: [Integer]) -> Series {
+  var weights = gaps.map(gap => corner.determinant.mul_int(gap.sign()))
+  for at, gain in @gains(corner, gaps) { weights[corner.edges[at].plane] = gain.neg() }
+
+  first_reading = @hours + 1
+  Series { numerators: weights.split_off(first_reading), denominator: corner.determinant }
+}
+
+// Searches with the targets magnified by 2^precision, which makes the nudges that much smaller.
+fn Problem.search(self, precision: Size) -> Solution? {
+  var rng = random.new(precision)
+
+  // Nudging downward keeps the first corner above every floor.
+  nudged = @planes.map(plane => {
+    nudge = if plane.kind is :volume { 0 } else { 1 + rng.below(largest_nudge) }
+    plane.target.shl(precision).sub_int(nudge)
+  })
+
+  var corner = @first_corner()
+  gaps = try @descend(edit corner, nudged, :earliest)
+  earliest = @response_at(corner)
+  weights = @weights(corner, gaps)
+  _ = try @descend(edit corner, nudged, :latest)
+  Solution { earliest, latest: @response_at(corner), weights }
+}
+
+pub fn solve(
+  equations: [Equation],
+  hours: Size,
+  volume: Fraction,
+  first_precision: Size = 96,
+) -> Solution {
+  require hours > 0, volume.sign() > 0, first_precision > 0
+
+  problem = Problem(equations, hours, volume)
+  var precision = first_precision
+  loop {
+    if problem.search(precision) is some(solution) { return solution }
+    precision *= 2
+  }
+}
