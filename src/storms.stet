@@ -79,6 +79,15 @@ pub fn Storm.error(self, response: Series) -> Fraction {
   Fraction { numerator: total, denominator: response.denominator }
 }
 
+pub fn total_error(storms: [Storm], response: Series) -> Fraction {
+  claim result.numerator.value() == error_of_all(storms, response)
+  claim result.denominator == response.denominator
+
+  var total = Integer.from_int(0)
+  for storm in storms { total = total.add(storm.error(response).numerator) }
+  Fraction { numerator: total, denominator: response.denominator }
+}
+
 pub fn is_exact(storms: [Storm], response: Series) -> Bool {
   claim result == every storm in storms { reproduces(storm, response) }
 
