@@ -1,0 +1,104 @@
+// Reads the storms' records from CSV, with one row for each hour of each storm.
+import csv
+import ./fractions { Fraction }
+
+const required_columns: List<Text> = ["storm", "hour", "rain", "flow"]
+
+// How a missing reading may be written, in lower case.
+const missing_marks: List<Text> = ["", "?", "-", "na", "n/a", "nan"]
+
+// One storm, in the user's units. `background` is none unless the storm has its own.
+pub data Record {
+  name: Text,
+  background: Fraction? = none,
+  rain: List<Fraction> = [],
+  flow: List<Fraction?> = [],
+}
+
+pub table Mistake     | message: Str {
+  no_name             | "the storm has no name"
+  bad_hour            | "the hour has to be a whole number"
+  hour_out_of_step    | "a storm's hours have to go up by one; for a missing reading, keep the row and leave its flow blank"
+  missing_rain        | "the rain can't be missing; write 0 for a dry hour"
+  bad_rain            | "the rain has to be a number that's 0 or more"
+  bad_flow            | "the flow has to be a number that's 0 or more, or blank if it's missing"
+  bad_background      | "the background has to be a number that's 0 or more, or blank"
+  unsteady_background | "the background has to stay the same throughout a storm"
+}
+
+pub type RecordError = no_column(Text) | bad_row(line: Size, Mistake)
+
+pub fn RecordError.message(self) -> Text {
+  match self {
+    :no_column(name) => "the header has no column called {name}"
+    :bad_row(line, mistake) => "line {line}: {mistake.message}"
+  }
+}
+
+data Row { storm: Text, hour: Int, rain: Fraction, flow: Fraction?, background: Fraction? }
+
+// A column that the file doesn't have is blank.
+fn cell(reader: csv.Reader, column: Str) -> Text { (reader.get(column) else "").trim() }
+
+// Returns none if the cell is marked as missing.
+fn parse_amount(text: Str, mistake: Mistake) -> Fraction? {
+  if missing_marks.has(text.lower_ascii()) { return none }
+  some(Fraction.parse(text) else fail mistake)
+}
+
+fn parse_row(reader: csv.Reader) -> Row {
+  storm = cell(reader, "storm")
+  if storm.is_empty() { fail Mistake.no_name }
+
+  Row {
+    storm,
+    hour: cell(reader, "hour").to_int() else fail Mistake.bad_hour,
+    rain: parse_amount(cell(reader, "rain"), :bad_rain) else fail Mistake.missing_rain,
+    flow: parse_amount(cell(reader, "flow"), :bad_flow),
+    background: parse_amount(cell(reader, "background"), :bad_background),
+  }
+}
+
+// A storm whose rows are still being read.
+data Draft { record: Record, last_hour: Int? = none }
+
+fn Draft.add(edit self, row: Row) {
+  // A skipped row would shift every later reading by an hour.
+  if @last_hour is some(last) and last.checked_add(1) != row.hour { fail Mistake.hour_out_of_step }
+
+  if row.background is some(level) {
+    if @record.background is some(earlier) and earlier.compare(level) != 0 {
+      fail Mistake.unsteady_background
+    }
+
+    @record.background = level
+  }
+
+  @last_hour = row.hour
+  @record.rain.push(row.rain)
+  @record.flow.push(row.flow)
+}
+
+// Returns the storms in the order that they first appear.
+pub fn parse(text: Str) -> List<Record> {
+  var reader = csv.named_reader(text, ',')
+  reader.rename_columns(name => name.trim().lower_ascii())
+  for column in required_columns {
+    if not reader.names.has(column) { fail RecordError.no_column(column) }
+  }
+
+  var drafts = Map<Text, Draft>()
+  while reader.next() {
+    // A spreadsheet saves an empty row as a line of commas.
+    if reader.row.all(content => content.is_blank()) { continue }
+
+    {
+      row = parse_row(reader)
+      drafts.get_or_insert(row.storm, Draft { record: Record { name: row.storm } }).add(row)
+    } catch mistake {
+      fail RecordError.bad_row(reader.line, mistake)
+    }
+  }
+
+  drafts.map((_, draft) => draft.record)
+}
