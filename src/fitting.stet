@@ -16,6 +16,11 @@ pub type Method = division | least_error(Obstacle)
 // If several responses tie, `response` is the earliest of them and `rival` is the latest.
 pub data Fit { response: Response, rival: Response?, method: Method, is_exact: Bool }
 
+// Returns the response's flows, and then its rival's if it has one.
+pub fn Fit.candidates(self) -> List<Series> {
+  if @rival is some(rival) { [@response.flows, rival.flows] } else { [@response.flows] }
+}
+
 // No allowed response has less error. Each side is multiplied by the other's denominator.
 pub spec fn is_closest(flows: Series, storms: [Storm], hours: Int, volume: Fraction) -> Bool {
   every other: Series {

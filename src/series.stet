@@ -21,3 +21,9 @@ pub fn Series.at(self, index: Int) -> Fraction {
 pub fn Series.total(self) -> Fraction {
   Fraction { numerator: sum(@numerators), denominator: @denominator }
 }
+
+pub fn Series.over(self, divisor: Integer) -> Series {
+  require divisor.sign() > 0
+
+  Series { numerators: @numerators, denominator: @denominator.mul(divisor) }
+}

@@ -13,6 +13,8 @@ pub data Storm { background: Integer, rain: List<Integer>, flow: List<Integer?> 
 
 pub fn Storm.first_rain(self) -> Size? { @rain.find_where(depth => not depth.is_zero()) }
 
+pub fn Storm.last_rain(self) -> Size? { @rain.find_last_where(depth => not depth.is_zero()) }
+
 // No rain falls outside the record.
 pub spec fn rain_in(rain: [Integer], hour: Int) -> Int {
   if 0 <= hour < rain.size { rain[hour].value() } else { 0 }
@@ -52,7 +54,7 @@ pub spec fn reproduces(storm: Storm, response: Series) -> Bool {
   }
 }
 
-fn runoff(rain: [Integer], response: Series, hour: Int) -> Integer {
+pub fn runoff(rain: [Integer], response: Series, hour: Int) -> Integer {
   claim result.value() == runoff_of(rain, response, hour)
 
   var total = Integer.from_int(0)

@@ -1,0 +1,129 @@
+// Goes from the storms' records to all that the report says, in the user's own units.
+import big { Integer }
+import ./fitting { Fit }
+import ./fractions { Fraction }
+import ./records { Record }
+import ./responses { carries, is_nonnegative }
+import ./scaling { amounts_in, common_scale, scaled, scaled_storm }
+import ./series { Series }
+import ./storms { Storm, predict, runoff, total_error }
+
+pub type Hours = Size where it > 0, "has to be 1 or more"
+
+// `new_rain` is empty if no prediction is wanted.
+pub data Question {
+  background: Fraction,
+  volume: Fraction,
+  hours: Hours? = none,
+  new_rain: List<Fraction> = [],
+}
+
+pub data Leftover {
+  storm: Text,
+  background: Fraction,
+  readings: Int,
+  missing: Int,
+  error: Fraction,
+}
+
+// How the runoff in the readings compares with the model's. Far means by more than a factor of two,
+// which suggests that the volume is in the wrong units.
+pub type Balance = far_less | similar | far_more
+
+pub data Findings {
+  fit: Fit,
+  leftovers: List<Leftover>,
+  total_error: Fraction,
+  balance: Balance,
+  unseen_hours: List<Int>,    // the hours of the response that no reading depends on
+  predictions: List<Series>,  // one for each of `fit.candidates()`, if there's new rain
+}
+
+pub type Refusal = nothing_to_fit | too_long(longest: Int)
+
+pub fn Refusal.message(self) -> Text {
+  match self {
+    :nothing_to_fit => "there's nothing to fit, since no flow reading depends on any rain"
+    :too_long(longest) =>
+      "--hours can't be more than {longest}, since no record runs longer from its first rain"
+  }
+}
+
+// Returns the length that was asked for, or else that of the longest quotient of flow by rain.
+fn response_hours(storms: [Storm], asked: Hours?) -> Hours {
+  claim if succeeds and asked is some(hours) { result == hours }
+
+  var longest_record = 0, longest_quotient = 0
+  for storm in storms {
+    (some(first), some(last)) = (storm.first_rain(), storm.last_rain()) else continue
+    longest_record = max(longest_record, storm.flow.size - first)
+    longest_quotient = max(longest_quotient, storm.flow.size - last)
+  }
+
+  if longest_record == 0 { fail Refusal.nothing_to_fit }
+  hours = asked else return longest_quotient
+  if hours > longest_record { fail Refusal.too_long(longest_record) }
+  hours
+}
+
+fn has_reading_after_rain(storm: Storm, lag: Int) -> Bool {
+  any hour in lag..storm.flow.size {
+    storm.flow[hour] is not none and not storm.rain[hour - lag].is_zero()
+  }
+}
+
+fn balance_of(storms: [Storm], response: Series) -> Balance {
+  var observed = Integer.from_int(0), modeled = Integer.from_int(0)
+  for storm in storms {
+    for hour, flow in storm.flow {
+      reading = flow else continue
+      observed = observed.add(reading.sub(storm.background).mul(response.denominator))
+      modeled = modeled.add(runoff(storm.rain, response, hour))
+    }
+  }
+
+  if observed.compare(modeled.mul_int(2)) > 0 { return :far_more }
+  if observed.mul_int(2).compare(modeled) < 0 { :far_less } else { :similar }
+}
+
+pub fn study(records: [Record], question: Question) -> Findings {
+  claim if succeeds {
+    is_nonnegative(result.fit.response.flows)
+      and carries(result.fit.response.flows, question.volume)
+  }
+
+  scale = common_scale(records.flat_map(amounts_in) + question.new_rain + [question.background])
+  storms = records.map(record => scaled_storm(record, question.background, scale))
+
+  hours = response_hours(storms, question.hours)
+  unseen_hours = List
+    .filled_by(hours, lag => Int(lag))
+    .filter(lag => not storms.any(storm => has_reading_after_rain(storm, lag)))
+  if unseen_hours.size == hours { fail Refusal.nothing_to_fit }
+
+  fit = fitting.fit(storms, hours, question.volume)
+  response = fit.response.flows
+  leftovers = List.filled_by(records.size, at => Leftover {
+    storm: records[at].name,
+    background: Fraction { numerator: storms[at].background, denominator: scale },
+    readings: storms[at].flow.count(flow => flow is not none),
+    missing: storms[at].flow.count(flow => flow is none),
+    error: storms[at].error(response).over(scale),
+  })
+
+  Findings {
+    fit,
+    leftovers,
+    total_error: total_error(storms, response).over(scale),
+    balance: balance_of(storms, response),
+    unseen_hours,
+    predictions: predictions_for(question, fit, scale),
+  }
+}
+
+fn predictions_for(question: Question, fit: Fit, scale: Integer) -> List<Series> {
+  if question.new_rain.is_empty() { return [] }
+  rain = question.new_rain.map(depth => scaled(depth, scale))
+  fit.candidates()
+    .map(response => predict(rain, scaled(question.background, scale), response).over(scale))
+}

@@ -1,0 +1,57 @@
+import ./records as reading
+import ./samples { written }
+
+fn number(text: Str) -> Fraction { Fraction.parse(text) else panic("that's a number") }
+
+fn plain() -> Question { Question { background: number("0"), volume: number("1") } }
+
+// Each word is a row of storm, hour, rain and flow.
+fn studied(rows: Str, question: Question) -> Findings {
+  study(reading.parse("storm,hour,rain,flow\n" + rows.replace(" ", "\n")), question)
+}
+
+test "errors and predictions come back in the user's units" {
+  question = Question { ..plain(), background: number("0.25"), new_rain: [number("1/7")] }
+  findings = studied("a,0,0.4,0.35 a,1,0,0.55 b,0,0.2,0.301 b,1,0,", question)
+  expect written(findings.fit.response.flows) == "1/4 3/4"
+  expect findings.leftovers.map(left => (left.error.exact_text(), left.readings, left.missing))
+    == [("0", 2, 0), ("1/1000", 1, 1)]
+  expect findings.total_error.exact_text() == "1/1000"
+  expect findings.predictions.map(written) == ["2/7 5/14"]
+}
+
+test "a storm's own background replaces the river's, for that storm alone" {
+  text = "storm,hour,rain,flow,background\na,0,2,4/3,1/3\na,1,0,4/3,\nb,0,2,6,\nb,1,0,6,"
+  findings = study(reading.parse(text), Question {
+    ..plain(),
+    background: number("5"),
+    new_rain: [number("4")],
+  })
+
+  expect findings.fit.is_exact
+  expect findings.predictions.map(written) == ["7 7"]
+}
+
+test "the response is as long as the longest quotient, unless a length is given" {
+  rows = "a,0,2,1 a,1,2,2 a,2,0,1 b,0,0,0 b,1,2,1 dry,0,0,0 dry,1,0,0 dry,2,0,0 dry,3,0,0"
+  expect written(studied(rows, plain()).fit.response.flows) == "1/2 1/2"
+  expect written(studied(rows, Question { ..plain(), hours: 3 }).fit.response.flows) == "1/2 1/2 0"
+  expect studied(rows, Question { ..plain(), hours: 4 }) fails Refusal.too_long(3)
+}
+
+test "a missing last reading doesn't cut the response short" {
+  findings = studied("a,0,10,2 a,1,0,5 a,2,0,", plain())
+  expect written(findings.fit.response.flows) == "1/5 1/2 3/10"
+  expect findings.fit.is_exact and findings.unseen_hours == [2]
+}
+
+test "there's nothing to fit without a reading after rain" {
+  rows = each("", "a,0,0,1", "a,0,1,", "a,0,0,1 a,1,1, b,0,0,1")
+  expect studied(rows, plain()) fails Refusal.nothing_to_fit
+}
+
+test "runoff that's off by more than a factor of two is noticed" {
+  expect studied("a,0,2,0.9", plain()).balance == :far_less
+  expect studied("a,0,2,{each(1..=4)}", plain()).balance == :similar
+  expect studied("a,0,2,4.1", plain()).balance == :far_more
+}
