@@ -99,3 +99,13 @@ pub fn Fraction.decimal_text(self) -> Text {
   point = digits.size - decimal_places
   "{mark}{digits[..point]}.{digits[point..]}"
 }
+
+pub Fraction is Shown {
+  fn text(self) -> Text { @exact_text() }
+}
+
+pub Fraction is FromText {
+  misfit = "has to be a number without a sign, such as 2, 0.5 or 1/3"
+
+  fn read(text: Str) -> Fraction? { Fraction.parse(text) }
+}

@@ -8,7 +8,7 @@ import ./scaling { amounts_in, common_scale, scaled, scaled_storm }
 import ./series { Series }
 import ./storms { Storm, predict, runoff, total_error }
 
-pub type Hours = Size where it > 0, "has to be 1 or more"
+pub type Hours = Int where it >= 1
 
 // `new_rain` is empty if no prediction is wanted.
 pub data Question {

@@ -1,0 +1,101 @@
+// Writes the findings for a person to read.
+import unicode
+import ./division { Obstacle }
+import ./fitting { Fit }
+import ./fractions { Fraction }
+import ./series { Series }
+import ./study { Findings }
+
+pub type Notation = decimals | fractions
+
+const units_hint = "Check the units, the background, and --area or --volume."
+
+fn Notation.show(self, number: Fraction) -> Text {
+  match self {
+    :decimals => number.decimal_text()
+    :fractions => number.exact_text()
+  }
+}
+
+fn explanation(obstacle: Obstacle) -> Text {
+  match obstacle {
+    :too_few_readings => "no storm has enough readings in a row from its first rain"
+    :remainder => "it leaves a remainder, so the readings disagree"
+    :flawed(:negative_flow) => "the quotient has a negative flow"
+    :flawed(:wrong_volume(carried)) => "the quotient has the wrong volume, {carried.exact_text()}"
+  }
+}
+
+fn verdict(fit: Fit) -> Text {
+  quality = if fit.is_exact { "exact" } else { "approximate" }
+  match fit.method {
+    :division => "Fit: {quality}, by polynomial division.\n"
+    :least_error(obstacle) => "Fit: {quality}, by least total absolute error.\n"
+      + "Division didn't work: {explanation(obstacle)}.\n"
+  }
+}
+
+// Reasons not to trust the response as far as its error suggests.
+fn warnings(findings: Findings) -> Text {
+  var text = ""
+  if findings.fit.rival is not none {
+    text += "Note: several responses fit equally well. The earliest is chosen, and the latest is beside it.\n"
+  }
+
+  if not findings.unseen_hours.is_empty() {
+    hours = findings.unseen_hours.map(hour => "{hour}").join(", ")
+    text += "Note: no reading covers these hours of the response, which take any spare volume: {hours}.\n"
+  }
+
+  match findings.balance {
+    :far_less => text += "Note: the readings show under half of the modeled runoff. {units_hint}\n"
+    :similar => {}
+    :far_more => text += "Note: the readings show over twice the modeled runoff. {units_hint}\n"
+  }
+
+  text
+}
+
+// The first series is for the chosen response, and a second is for its rival.
+fn flow_table(columns: [Series], notation: Notation) -> Text {
+  var heading: List<Text> = ["hour", "flow"]
+  if columns.size > 1 { heading.push("latest") }
+
+  var rows: List<List<Text>> = [heading]
+  for hour in 0..columns[0].numerators.size {
+    rows.push(["{hour}"] + columns.map(flows => notation.show(flows.at(hour))))
+  }
+
+  unicode.format_table(rows, [:right, :right, :right])
+}
+
+fn error_table(findings: Findings, notation: Notation) -> Text {
+  var rows: List<List<Text>> = [["storm", "background", "readings", "missing", "error"]]
+  for left in findings.leftovers {
+    rows.push([
+      left.storm,
+      notation.show(left.background),
+      "{left.readings}",
+      "{left.missing}",
+      notation.show(left.error),
+    ])
+  }
+
+  unicode.format_table(rows, [:left, :right, :right, :right, :right])
+}
+
+pub fn report(findings: Findings, notation: Notation) -> Text {
+  fit = findings.fit
+  var text = verdict(fit) + warnings(findings)
+  text += "\nResponse to one unit of rain (volume {notation.show(fit.response.volume)})\n"
+  text += flow_table(fit.candidates(), notation)
+  text += "\nLeftover error (total {notation.show(findings.total_error)})\n"
+  text += error_table(findings, notation)
+
+  if not findings.predictions.is_empty() {
+    text += "\nPredicted flow, with the background\n"
+    text += flow_table(findings.predictions, notation)
+  }
+
+  text
+}
