@@ -108,7 +108,6 @@ proof fn model_is_limited(equations: [Equation], weights: Series, response: Seri
     lag => weighted_rain(equations, weights, lag) * flows[lag].value(),
     lag => most * flows[lag].value(),
   )
-  sum_scaled(lags, most, lag => flows[lag].value(), lag => most * flows[lag].value())
 }
 
 proof fn weak_duality(

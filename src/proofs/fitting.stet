@@ -6,37 +6,13 @@ proof fn at_most_through(a: Int, a_below: Integer, b: Fraction, c: Int, c_below:
   require a * b.denominator.value() <= b.numerator.value() * a_below.value()
   require b.numerator.value() * c_below.value() <= c * b.denominator.value()
   claim a * c_below.value() <= c * a_below.value()
-
-  sign_follows_value(a_below)
-  sign_follows_value(b.denominator)
-  sign_follows_value(c_below)
-}
-
-proof fn error_is_nonnegative(storms: [Storm], flows: Series) {
-  claim error_of_all(storms, flows) >= 0
-
-  prove every storm in storms { storm_error(storm, flows) >= 0 }
-}
-
-proof fn exact_has_no_error(storm: Storm, flows: Series) {
-  require reproduces(storm, flows)
-  claim storm_error(storm, flows) == 0
-
-  sum_bounds(range_list(0, storm.flow.size), hour => hour_error(storm, flows, hour), 0, 0)
 }
 
 proof fn exact_is_closest(flows: Series, storms: [Storm], hours: Int, volume: Fraction) {
   require every storm in storms { reproduces(storm, flows) }
   claim is_closest(flows, storms, hours, volume)
 
-  prove every storm in storms { storm_error(storm, flows) == 0 } by {
-    exact_has_no_error(storm, flows)
-  }
+  prove every storm in storms { storm_error(storm, flows) == 0 }
 
-  prove error_of_all(storms, flows) == 0
-  prove every other: Series { error_of_all(storms, other) >= 0 } by {
-    error_is_nonnegative(storms, other)
-  }
-
-  sign_follows_value(flows.denominator)
+  prove every other: Series { error_of_all(storms, other) >= 0 }
 }
