@@ -20,3 +20,17 @@
    drops below the background flow.
 
 ## Other rules
+- Hour 0 of the response is the hour in which the rain falls. No rain falls before a storm's first row.
+- Every reading counts equally, even one before the rain or in a storm with no rain.
+- A reading below the background is kept, and counts as error. A negative one, such as -999, is refused.
+- `?`, `-`, `n/a` and `NaN` also mark a missing reading, in upper or lower case.
+- Rows with missing readings count toward the response's default length, since leaving them out
+  would take their runoff to be zero.
+- `--hours` can't be longer than every storm's record from its first rain, and records are refused if
+  no reading depends on any rain.
+- The prediction uses `--background`, even if storms have their own. A storm's own may be on any of
+  its rows, but can't change.
+- Columns may be in any order and case, and unknown ones are ignored. Storms' rows may be mixed.
+- An exponent has to be between -999 and 999. Decimals are rounded half to even.
+- The report has a note for a tie, for hours of the response that no reading covers, and for runoff
+  that's over twice or under half of the model's.
