@@ -1,15 +1,61 @@
 // Turns the user's fractions into whole numbers, by multiplying them all by one scale.
 import big { Integer }
 import ./fractions { Fraction, divide_exactly, gcd }
+import ./ratios {
+  at_most, equals, distance_over, is_over, order_over, plus_over, ratio, ratio_at, times,
+  times_over, total, total_over,
+}
 import ./records { Record }
-import ./storms { Storm }
+import ./fitting { is_closest }
+import ./responses { is_allowed }
+import ./rules
+import ./series { Series }
+import ./storms { Storm, error_of_all, hour_error, rain_in, reproduces, runoff_of, storm_error }
+
+part proofs/scaling
 
 pub spec fn is_scaled(number: Integer, amount: Fraction, scale: Integer) -> Bool {
   number.value() * amount.denominator.value() == amount.numerator.value() * scale.value()
 }
 
+pub spec fn are_scaled(numbers: [Integer], amounts: [Fraction], scale: Integer) -> Bool {
+  numbers.size == amounts.size
+    and every hour, amount in amounts { is_scaled(numbers[hour], amount, scale) }
+}
+
+pub spec fn is_scaled_storm(
+  storm: Storm,
+  record: Record,
+  background: Fraction,
+  scale: Integer,
+) -> Bool {
+  is_scaled(storm.background, record.background else background, scale)
+    and are_scaled(storm.rain, record.rain, scale)
+    and storm.flow.size == record.flow.size
+    and every hour, flow in record.flow {
+      if flow is some(reading) {
+        storm.flow[hour] is some(number) and is_scaled(number, reading, scale)
+      } else {
+        storm.flow[hour] is none
+      }
+    }
+}
+
+pub spec fn are_scaled_storms(
+  storms: [Storm],
+  records: [Record],
+  background: Fraction,
+  scale: Integer,
+) -> Bool {
+  scale.value() > 0
+    and storms.size == records.size
+    and every at, record in records { is_scaled_storm(storms[at], record, background, scale) }
+}
+
 // Returns the least common multiple of the denominators.
 pub fn common_scale(amounts: [Fraction]) -> Integer {
+  claim result.value() > 0
+
   var scale = Integer.from_int(1)
   for amount in amounts {
     scale = scale.mul(divide_exactly(amount.denominator, gcd(scale, amount.denominator)))
@@ -32,21 +78,19 @@ pub fn scaled(amount: Fraction, scale: Integer) -> Integer {
 }
 
 // `background` is for a record that has none of its own.
-pub fn scaled_storm(record: Record, background: Fraction, scale: Integer) -> Storm {
-  claim is_scaled(result.background, record.background else background, scale)
-  claim result.rain.size == record.rain.size and result.flow.size == record.flow.size
-  claim every hour, depth in record.rain { is_scaled(result.rain[hour], depth, scale) }
-  claim every hour, flow in record.flow {
-    if flow is some(reading) {
-      result.flow[hour] is some(number) and is_scaled(number, reading, scale)
-    } else {
-      result.flow[hour] is none
-    }
-  }
+fn scaled_storm(record: Record, background: Fraction, scale: Integer) -> Storm {
+  claim is_scaled_storm(result, record, background, scale)
 
   Storm {
     background: scaled(record.background else background, scale),
     rain: record.rain.map(depth => scaled(depth, scale)),
     flow: record.flow.map(flow => flow.map(reading => scaled(reading, scale))),
   }
+}
+
+pub fn scaled_storms(records: [Record], background: Fraction, scale: Integer) -> List<Storm> {
+  proved require scale.value() > 0
+  claim are_scaled_storms(result, records, background, scale)
+
+  records.map(record => scaled_storm(record, background, scale))
 }

@@ -4,7 +4,8 @@ import ./fitting { Fit }
 import ./fractions { Fraction }
 import ./records { Record }
 import ./responses { carries, is_nonnegative }
-import ./scaling { amounts_in, common_scale, scaled, scaled_storm }
+import ./rules
+import ./scaling { amounts_in, common_scale, scaled, scaled_storms }
 import ./series { Series }
 import ./storms { Storm, predict, runoff, total_error }
 
@@ -92,8 +93,20 @@ pub fn study(records: [Record], question: Question) -> Findings {
       and carries(result.fit.response.flows, question.volume)
   }
 
+  // "Exact" means that every reading is reproduced.
+  claim if succeeds {
+    result.fit.is_exact == every record in records {
+      rules.reproduces(record, question.background, result.fit.response.flows)
+    }
+  }
+
+  // The error that's minimized is that of the records, where a missing reading adds none.
+  claim if succeeds {
+    rules.is_closest(result.fit.response.flows, records, question.background, question.volume)
+  }
+
   scale = common_scale(records.flat_map(amounts_in) + question.new_rain + [question.background])
-  storms = records.map(record => scaled_storm(record, question.background, scale))
+  storms = scaled_storms(records, question.background, scale)
 
   hours = response_hours(storms, question.hours)
   unseen_hours = List
@@ -103,6 +116,11 @@ pub fn study(records: [Record], question: Question) -> Findings {
 
   fit = fitting.fit(storms, hours, question.volume)
   response = fit.response.flows
+  proof scaling.all_carry_over(storms, records, question.background, scale, response)
+  proof scaling.closest_carries_over(
+    storms, records, question.background, scale, response, question.volume,
+  )
+
   leftovers = List.filled_by(records.size, at => Leftover {
     storm: records[at].name,
     background: Fraction { numerator: storms[at].background, denominator: scale },

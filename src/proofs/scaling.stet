@@ -1,0 +1,201 @@
+// What's true of the scaled storms is true of the records.
+part of scaling
+
+pub proof fn flow_carries_over(
+  numbers: [Integer],
+  steady: Integer,
+  rain: [Fraction],
+  background: Fraction,
+  scale: Integer,
+  response: Series,
+  hour: Int,
+) {
+  require scale.value() > 0, are_scaled(numbers, rain, scale), is_scaled(steady, background, scale)
+  claim is_over(
+    rules.flow_in(rain, background, response, hour),
+    steady.value() * response.denominator.value() + runoff_of(numbers, response, hour),
+    scale.value() * response.denominator.value(),
+  )
+
+  below = response.denominator.value()
+  lags = range_list(0, response.numerators.size)
+  terms = lags.map(lag => times(rules.depth_in(rain, hour - lag), ratio_at(response, lag)))
+  parts = lags.map(lag => rain_in(numbers, hour - lag) * response.numerators[lag].value())
+  prove every lag in 0..lags.size { is_over(terms[lag], parts[lag], scale.value() * below) } by {
+    times_over(
+      rules.depth_in(rain, hour - lag),
+      ratio_at(response, lag),
+      rain_in(numbers, hour - lag),
+      response.numerators[lag].value(),
+      scale.value(),
+      below,
+    )
+  }
+
+  total_over(terms, parts, scale.value() * below)
+  plus_over(
+    ratio(background),
+    total(terms),
+    steady.value() * below,
+    parts.sum(),
+    scale.value() * below,
+  )
+}
+
+proof fn hour_carries_over(
+  storm: Storm,
+  record: Record,
+  background: Fraction,
+  scale: Integer,
+  response: Series,
+  hour: Int,
+) {
+  require scale.value() > 0,
+    is_scaled_storm(storm, record, background, scale),
+    0 <= hour < storm.flow.size
+  claim is_over(
+    rules.hour_error(record, background, response, hour),
+    hour_error(storm, response, hour),
+    scale.value() * response.denominator.value(),
+  )
+  claim if record.flow[hour] is some(reading) {
+    equals(
+      ratio(reading),
+      rules.flow_in(record.rain, record.background else background, response, hour),
+    ) == (hour_error(storm, response, hour) == 0)
+  }
+
+  if (record.flow[hour], storm.flow[hour]) is (some(reading), some(number)) {
+    below = response.denominator.value()
+    level = record.background else background
+    flow_carries_over(storm.rain, storm.background, record.rain, level, scale, response, hour)
+    distance_over(
+      ratio(reading),
+      rules.flow_in(record.rain, level, response, hour),
+      number.value() * below,
+      storm.background.value() * below + runoff_of(storm.rain, response, hour),
+      scale.value() * below,
+    )
+  }
+}
+
+proof fn storm_carries_over(
+  storm: Storm,
+  record: Record,
+  background: Fraction,
+  scale: Integer,
+  response: Series,
+) {
+  require scale.value() > 0, is_scaled_storm(storm, record, background, scale)
+  claim rules.reproduces(record, background, response) == reproduces(storm, response)
+  claim is_over(
+    rules.storm_error(record, background, response),
+    storm_error(storm, response),
+    scale.value() * response.denominator.value(),
+  )
+
+  hours = range_list(0, record.flow.size)
+  terms = hours.map(hour => rules.hour_error(record, background, response, hour))
+  parts = hours.map(hour => hour_error(storm, response, hour))
+  prove every hour in 0..hours.size {
+    is_over(terms[hour], parts[hour], scale.value() * response.denominator.value())
+  } by {
+    hour_carries_over(storm, record, background, scale, response, hour)
+  }
+
+  prove every hour, flow in record.flow {
+    if flow is some(reading) {
+      equals(
+        ratio(reading),
+        rules.flow_in(record.rain, record.background else background, response, hour),
+      ) == (hour_error(storm, response, hour) == 0)
+    }
+  } by {
+    hour_carries_over(storm, record, background, scale, response, hour)
+  }
+
+  total_over(terms, parts, scale.value() * response.denominator.value())
+}
+
+pub proof fn all_carry_over(
+  storms: [Storm],
+  records: [Record],
+  background: Fraction,
+  scale: Integer,
+  response: Series,
+) {
+  require are_scaled_storms(storms, records, background, scale)
+  claim every at, record in records {
+    rules.reproduces(record, background, response) == reproduces(storms[at], response)
+  } by {
+    storm_carries_over(storms[at], record, background, scale, response)
+  }
+
+  claim is_over(
+    rules.total_error(records, background, response),
+    error_of_all(storms, response),
+    scale.value() * response.denominator.value(),
+  )
+
+  terms = records.map(record => rules.storm_error(record, background, response))
+  parts = storms.map(storm => storm_error(storm, response))
+  prove every at in 0..records.size {
+    is_over(terms[at], parts[at], scale.value() * response.denominator.value())
+  } by {
+    storm_carries_over(storms[at], records[at], background, scale, response)
+  }
+
+  total_over(terms, parts, scale.value() * response.denominator.value())
+}
+
+pub proof fn closest_carries_over(
+  storms: [Storm],
+  records: [Record],
+  background: Fraction,
+  scale: Integer,
+  response: Series,
+  volume: Fraction,
+) {
+  require are_scaled_storms(storms, records, background, scale)
+  require is_closest(response, storms, response.numerators.size, volume)
+  claim rules.is_closest(response, records, background, volume)
+
+  prove every other: Series {
+    if is_allowed(other, response.numerators.size, volume) {
+      at_most(
+        rules.total_error(records, background, response),
+        rules.total_error(records, background, other),
+      )
+    }
+  } by {
+    order_carries_over(storms, records, background, scale, response, other)
+  }
+}
+
+pub proof fn order_carries_over(
+  storms: [Storm],
+  records: [Record],
+  background: Fraction,
+  scale: Integer,
+  a: Series,
+  b: Series,
+) {
+  require are_scaled_storms(storms, records, background, scale)
+  claim at_most(
+    rules.total_error(records, background, a),
+    rules.total_error(records, background, b),
+  )
+    == (error_of_all(storms, a) * b.denominator.value()
+      <= error_of_all(storms, b) * a.denominator.value())
+
+  all_carry_over(storms, records, background, scale, a)
+  all_carry_over(storms, records, background, scale, b)
+  order_over(
+    rules.total_error(records, background, a),
+    rules.total_error(records, background, b),
+    error_of_all(storms, a),
+    error_of_all(storms, b),
+    scale.value() * a.denominator.value(),
+    scale.value() * b.denominator.value(),
+  )
+}

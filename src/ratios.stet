@@ -1,0 +1,80 @@
+// The arithmetic of fractions, for claims. It shares nothing with the code that the claims judge.
+import ./fractions { Fraction }
+import ./series { Series }
+
+pub spec data Ratio { above: Int, below: Int } where below > 0
+
+pub spec fn zero() -> Ratio { Ratio { above: 0, below: 1 } }
+
+pub spec fn ratio(fraction: Fraction) -> Ratio {
+  Ratio { above: fraction.numerator.value(), below: fraction.denominator.value() }
+}
+
+// A series is zero outside its hours.
+pub spec fn ratio_at(series: Series, hour: Int) -> Ratio {
+  if not (0 <= hour < series.numerators.size) { return zero() }
+  Ratio { above: series.numerators[hour].value(), below: series.denominator.value() }
+}
+
+pub spec fn equals(a: Ratio, b: Ratio) -> Bool { a.above * b.below == b.above * a.below }
+
+pub spec fn at_most(a: Ratio, b: Ratio) -> Bool { a.above * b.below <= b.above * a.below }
+
+pub spec fn plus(a: Ratio, b: Ratio) -> Ratio {
+  Ratio { above: a.above * b.below + b.above * a.below, below: a.below * b.below }
+}
+
+pub spec fn times(a: Ratio, b: Ratio) -> Ratio {
+  Ratio { above: a.above * b.above, below: a.below * b.below }
+}
+
+pub spec fn distance(a: Ratio, b: Ratio) -> Ratio {
+  difference = a.above * b.below - b.above * a.below
+  Ratio { above: max(difference, -difference), below: a.below * b.below }
+}
+
+pub spec fn total(terms: [Ratio]) -> Ratio {
+  last = terms.last() else return zero()
+  plus(total(terms[..terms.size - 1]), last)
+}
+
+// The ratio is `number / scale`.
+pub spec fn is_over(amount: Ratio, number: Int, scale: Int) -> Bool {
+  scale > 0 and amount.above * scale == number * amount.below
+}
+
+pub proof fn plus_over(a: Ratio, b: Ratio, m: Int, n: Int, scale: Int) {
+  require is_over(a, m, scale), is_over(b, n, scale)
+  claim is_over(plus(a, b), m + n, scale)
+}
+
+pub proof fn times_over(a: Ratio, b: Ratio, m: Int, n: Int, a_scale: Int, b_scale: Int) {
+  require is_over(a, m, a_scale), is_over(b, n, b_scale)
+  claim is_over(times(a, b), m * n, a_scale * b_scale)
+}
+
+pub proof fn distance_over(a: Ratio, b: Ratio, m: Int, n: Int, scale: Int) {
+  require is_over(a, m, scale), is_over(b, n, scale)
+  claim is_over(distance(a, b), max(m - n, n - m), scale)
+
+  // Without this step, the proof takes ten seconds.
+  prove (a.above * b.below - b.above * a.below) * scale == (m - n) * (a.below * b.below)
+}
+
+pub proof fn order_over(a: Ratio, b: Ratio, m: Int, n: Int, a_scale: Int, b_scale: Int) {
+  require is_over(a, m, a_scale), is_over(b, n, b_scale)
+  claim at_most(a, b) == (m * b_scale <= n * a_scale)
+  claim equals(a, b) == (m * b_scale == n * a_scale)
+}
+
+pub proof fn total_over(terms: [Ratio], numbers: [Int], scale: Int) {
+  require scale > 0, terms.size == numbers.size
+  require every at in 0..terms.size { is_over(terms[at], numbers[at], scale) }
+  claim is_over(total(terms), numbers.sum(), scale)
+
+  if terms.size > 0 {
+    last = terms.size - 1
+    total_over(terms[..last], numbers[..last], scale)
+    plus_over(total(terms[..last]), terms[last], numbers[..last].sum(), numbers[last], scale)
+  }
+}

@@ -1,0 +1,63 @@
+// What the report's words mean, of the records as they were read and in the user's own units. These
+// definitions are only for claims, and know nothing of the scale that the code works in.
+//
+// Where a record is passed with a background, that's the river's, for a record without its own.
+import ./fractions { Fraction }
+import ./ratios { Ratio, at_most, distance, equals, plus, ratio, ratio_at, times, total, zero }
+import ./records { Record }
+import ./responses { is_allowed }
+import ./series { Series }
+
+// No rain falls outside the record.
+pub spec fn depth_in(rain: [Fraction], hour: Int) -> Ratio {
+  if 0 <= hour < rain.size { ratio(rain[hour]) } else { zero() }
+}
+
+// The background, plus the response to the rain of this hour and of each one before it.
+pub spec fn flow_in(rain: [Fraction], background: Fraction, response: Series, hour: Int) -> Ratio {
+  lags = range_list(0, response.numerators.size)
+  plus(
+    ratio(background),
+    total(lags.map(lag => times(depth_in(rain, hour - lag), ratio_at(response, lag)))),
+  )
+}
+
+pub spec fn reproduces(record: Record, background: Fraction, response: Series) -> Bool {
+  every hour, flow in record.flow {
+    if flow is some(reading) {
+      equals(
+        ratio(reading),
+        flow_in(record.rain, record.background else background, response, hour),
+      )
+    }
+  }
+}
+
+// How far the modeled flow is from one hour's reading. A missing reading adds no error.
+pub spec fn hour_error(record: Record, background: Fraction, response: Series, hour: Int) -> Ratio {
+  if not (0 <= hour < record.flow.size) { return zero() }
+  reading = record.flow[hour] else return zero()
+  distance(ratio(reading), flow_in(record.rain, record.background else background, response, hour))
+}
+
+pub spec fn storm_error(record: Record, background: Fraction, response: Series) -> Ratio {
+  total(range_list(0, record.flow.size).map(hour => hour_error(record, background, response, hour)))
+}
+
+pub spec fn total_error(records: [Record], background: Fraction, response: Series) -> Ratio {
+  total(records.map(record => storm_error(record, background, response)))
+}
+
+// No response of the same length and volume has less error.
+pub spec fn is_closest(
+  response: Series,
+  records: [Record],
+  background: Fraction,
+  volume: Fraction,
+) -> Bool {
+  every other: Series {
+    if is_allowed(other, response.numerators.size, volume) {
+      at_most(total_error(records, background, response), total_error(records, background, other))
+    }
+  }
+}
