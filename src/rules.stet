@@ -3,7 +3,9 @@
 //
 // Where a record is passed with a background, that's the river's, for a record without its own.
 import ./fractions { Fraction }
-import ./ratios { Ratio, at_most, distance, equals, plus, ratio, ratio_at, times, total, zero }
+import ./ratios {
+  Ratio, at_most, distance, equals, plus, ratio, ratio_at, times, total, total_over, zero,
+}
 import ./records { Record }
 import ./responses { is_allowed }
 import ./series { Series }
@@ -60,4 +62,18 @@ pub spec fn is_closest(
       at_most(total_error(records, background, response), total_error(records, background, other))
     }
   }
+}
+
+// A gap in a record never counts against a response: without a reading, a storm has no error.
+pub proof fn gaps_add_no_error(record: Record, background: Fraction, response: Series) {
+  require every flow in record.flow { flow is none }
+  claim equals(storm_error(record, background, response), zero())
+  claim reproduces(record, background, response)
+
+  hours = range_list(0, record.flow.size)
+  total_over(
+    hours.map(hour => hour_error(record, background, response, hour)),
+    hours.map(_ => 0),
+    1,
+  )
 }

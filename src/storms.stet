@@ -84,9 +84,16 @@ pub fn Storm.error(self, response: Series) -> Fraction {
 pub fn total_error(storms: [Storm], response: Series) -> Fraction {
   claim result.numerator.value() == error_of_all(storms, response)
   claim result.denominator == response.denominator
+  claim (result.numerator.value() == 0) == every storm in storms { reproduces(storm, response) }
 
   var total = Integer.from_int(0)
-  for storm in storms { total = total.add(storm.error(response).numerator) }
+  for at, storm in storms {
+    invariant total.value() >= 0
+    invariant (total.value() == 0) == every done in storms[..at] { reproduces(done, response) }
+
+    total = total.add(storm.error(response).numerator)
+  }
+
   Fraction { numerator: total, denominator: response.denominator }
 }
 

@@ -2,10 +2,11 @@
 import big { Integer }
 import ./fitting { Fit }
 import ./fractions { Fraction }
+import ./ratios { equals, order_over, ratio }
 import ./records { Record }
 import ./responses { carries, is_nonnegative }
 import ./rules
-import ./scaling { amounts_in, common_scale, scaled, scaled_storms }
+import ./scaling { amounts_in, common_scale, is_scaled_storm, scaled, scaled_storms }
 import ./series { Series }
 import ./storms { Storm, predict, runoff, total_error }
 
@@ -87,6 +88,38 @@ fn balance_of(storms: [Storm], response: Series) -> Balance {
   if observed.mul_int(2).compare(modeled) < 0 { :far_less } else { :similar }
 }
 
+// The leftover is that of this record, and has the error that the response leaves in it.
+pub spec fn describes(
+  left: Leftover,
+  record: Record,
+  background: Fraction,
+  response: Series,
+) -> Bool {
+  left.storm == record.name
+    and equals(ratio(left.background), ratio(record.background else background))
+    and left.readings == record.flow.count(flow => flow is not none)
+    and left.missing == record.flow.count(flow => flow is none)
+    and equals(ratio(left.error), rules.storm_error(record, background, response))
+}
+
+fn leftover(record: Record, storm: Storm, scale: Integer, response: Series) -> Leftover {
+  claim every background: Fraction {
+    if is_scaled_storm(storm, record, background, scale) {
+      describes(result, record, background, response)
+    }
+  } by {
+    scaling.storm_carries_over(storm, record, background, scale, response)
+  }
+
+  Leftover {
+    storm: record.name,
+    background: Fraction { numerator: storm.background, denominator: scale },
+    readings: record.flow.count(flow => flow is not none),
+    missing: record.flow.count(flow => flow is none),
+    error: storm.error(response).over(scale),
+  }
+}
+
 pub fn study(records: [Record], question: Question) -> Findings {
   claim if succeeds {
     is_nonnegative(result.fit.response.flows)
@@ -105,6 +138,25 @@ pub fn study(records: [Record], question: Question) -> Findings {
     rules.is_closest(result.fit.response.flows, records, question.background, question.volume)
   }
 
+  // Each storm has its own leftover error, and the total is their sum.
+  claim if succeeds {
+    result.leftovers.size == records.size and every at, record in records {
+      describes(result.leftovers[at], record, question.background, result.fit.response.flows)
+    }
+  }
+
+  claim if succeeds {
+    equals(
+      ratio(result.total_error),
+      rules.total_error(records, question.background, result.fit.response.flows),
+    )
+  }
+
+  // The verdict can't contradict the total.
+  claim if succeeds {
+    result.fit.is_exact == (result.total_error.numerator.value() == 0)
+  }
+
   scale = common_scale(records.flat_map(amounts_in) + question.new_rain + [question.background])
   storms = scaled_storms(records, question.background, scale)
 
@@ -121,17 +173,12 @@ pub fn study(records: [Record], question: Question) -> Findings {
     storms, records, question.background, scale, response, question.volume,
   )
 
-  leftovers = List.filled_by(records.size, at => Leftover {
-    storm: records[at].name,
-    background: Fraction { numerator: storms[at].background, denominator: scale },
-    readings: storms[at].flow.count(flow => flow is not none),
-    missing: storms[at].flow.count(flow => flow is none),
-    error: storms[at].error(response).over(scale),
-  })
-
   Findings {
     fit,
-    leftovers,
+    leftovers: List.filled_by(
+      records.size,
+      at => leftover(records[at], storms[at], scale, response),
+    ),
     total_error: total_error(storms, response).over(scale),
     balance: balance_of(storms, response),
     unseen_hours,

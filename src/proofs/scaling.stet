@@ -79,7 +79,7 @@ proof fn hour_carries_over(
   }
 }
 
-proof fn storm_carries_over(
+pub proof fn storm_carries_over(
   storm: Storm,
   record: Record,
   background: Fraction,
