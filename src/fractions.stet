@@ -65,6 +65,8 @@ fn parse_decimal(text: Str) -> Fraction? {
 
 // Reads a number that has no sign, such as 12, 0.25, 2.5e-3 or 1/3.
 pub fn Fraction.parse(text: Str) -> Fraction? {
+  claim if result is some(number) { number.numerator.value() >= 0 }
+
   if text.cut('/') is (above, some(below)) {
     denominator = try parse_digits(below)
     if denominator.is_zero() { return none }

@@ -7,11 +7,13 @@ import system
 import ./fractions { Fraction }
 import ./records { RecordError }
 import ./report { report }
+import ./rules
 import ./study { Hours, Question, Refusal, study }
 
 type Positive = Fraction where it.sign() > 0, "has to be more than 0"
 
-data RainPattern { depths: List<Fraction> }
+type RainPattern { depths: List<Fraction> }
+  claim rules.is_rain(@depths)
 
 RainPattern is Shown {
   fn text(self) -> Text { @depths.map(depth => depth.exact_text()).join(",") }

@@ -64,6 +64,27 @@ pub spec fn is_closest(
   }
 }
 
+// The flows are those that the rain gives, in every hour until the last of it has run off.
+pub spec fn predicts(
+  flows: Series,
+  rain: [Fraction],
+  background: Fraction,
+  response: Series,
+) -> Bool {
+  flows.numerators.size == rain.size + response.numerators.size - 1
+    and every hour in 0..flows.numerators.size {
+      equals(ratio_at(flows, hour), flow_in(rain, background, response, hour))
+    }
+}
+
+pub spec fn stays_above(flows: Series, background: Fraction) -> Bool {
+  every hour in 0..flows.numerators.size { at_most(ratio(background), ratio_at(flows, hour)) }
+}
+
+pub spec fn is_rain(depths: [Fraction]) -> Bool {
+  every depth in depths { depth.numerator.value() >= 0 }
+}
+
 // A gap in a record never counts against a response: without a reading, a storm has no error.
 pub proof fn gaps_add_no_error(record: Record, background: Fraction, response: Series) {
   require every flow in record.flow { flow is none }

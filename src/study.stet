@@ -2,7 +2,7 @@
 import big { Integer }
 import ./fitting { Fit }
 import ./fractions { Fraction }
-import ./ratios { equals, order_over, ratio }
+import ./ratios { equals, ratio, ratio_at }
 import ./records { Record }
 import ./responses { carries, is_nonnegative }
 import ./rules
@@ -121,6 +121,8 @@ fn leftover(record: Record, storm: Storm, scale: Integer, response: Series) -> L
 }
 
 pub fn study(records: [Record], question: Question) -> Findings {
+  proved require rules.is_rain(question.new_rain)
+
   claim if succeeds {
     is_nonnegative(result.fit.response.flows)
       and carries(result.fit.response.flows, question.volume)
@@ -157,6 +159,12 @@ pub fn study(records: [Record], question: Question) -> Findings {
     result.fit.is_exact == (result.total_error.numerator.value() == 0)
   }
 
+  // The predictions follow from the response, and rain never lowers the river.
+  claim if succeeds { are_predictions(result.predictions, question, result.fit) }
+  claim if succeeds {
+    every flows in result.predictions { rules.stays_above(flows, question.background) }
+  }
+
   scale = common_scale(records.flat_map(amounts_in) + question.new_rain + [question.background])
   storms = scaled_storms(records, question.background, scale)
 
@@ -186,9 +194,47 @@ pub fn study(records: [Record], question: Question) -> Findings {
   }
 }
 
-fn predictions_for(question: Question, fit: Fit, scale: Integer) -> List<Series> {
-  if question.new_rain.is_empty() { return [] }
+fn prediction(question: Question, response: Series, scale: Integer) -> Series {
+  proved require scale.value() > 0, rules.is_rain(question.new_rain), is_nonnegative(response)
+  claim rules.predicts(result, question.new_rain, question.background, response)
+  claim rules.stays_above(result, question.background)
+
   rain = question.new_rain.map(depth => scaled(depth, scale))
-  fit.candidates()
-    .map(response => predict(rain, scaled(question.background, scale), response).over(scale))
+  background = scaled(question.background, scale)
+  flows = predict(rain, background, response).over(scale)
+  prove every hour in 0..flows.numerators.size {
+    equals(
+      ratio_at(flows, hour),
+      rules.flow_in(question.new_rain, question.background, response, hour),
+    )
+  } by {
+    scaling.prediction_carries_over(
+      rain, background, question.new_rain, question.background, scale, response, flows, hour,
+    )
+  }
+
+  proof scaling.rain_carries_over(rain, question.new_rain, scale)
+  proof scaling.background_carries_over(
+    background, question.background, scale, response.denominator, flows,
+  )
+  flows
+}
+
+// There's a prediction from the response, and one from its rival, unless there's no new rain.
+pub spec fn are_predictions(predictions: [Series], question: Question, fit: Fit) -> Bool {
+  if question.new_rain.size == 0 { return predictions.size == 0 }
+  predictions.size == (if fit.rival is none { 1 } else { 2 })
+    and rules.predicts(predictions[0], question.new_rain, question.background, fit.response.flows)
+    and if fit.rival is some(rival) {
+      rules.predicts(predictions[1], question.new_rain, question.background, rival.flows)
+    }
+}
+
+fn predictions_for(question: Question, fit: Fit, scale: Integer) -> List<Series> {
+  proved require scale.value() > 0, rules.is_rain(question.new_rain)
+  claim are_predictions(result, question, fit)
+  claim every flows in result { rules.stays_above(flows, question.background) }
+
+  if question.new_rain.is_empty() { return [] }
+  fit.candidates().map(response => prediction(question, response, scale))
 }

@@ -1,7 +1,7 @@
 // What's true of the scaled storms is true of the records.
 part of scaling
 
-pub proof fn flow_carries_over(
+proof fn flow_carries_over(
   numbers: [Integer],
   steady: Integer,
   rain: [Fraction],
@@ -198,4 +198,55 @@ pub proof fn order_carries_over(
     scale.value() * a.denominator.value(),
     scale.value() * b.denominator.value(),
   )
+}
+
+pub proof fn prediction_carries_over(
+  numbers: [Integer],
+  steady: Integer,
+  rain: [Fraction],
+  background: Fraction,
+  scale: Integer,
+  response: Series,
+  flows: Series,
+  hour: Int,
+) {
+  require scale.value() > 0, are_scaled(numbers, rain, scale), is_scaled(steady, background, scale)
+  require 0 <= hour < flows.numerators.size
+  require flows.denominator.value() == scale.value() * response.denominator.value()
+  require flows.numerators[hour].value()
+    == steady.value() * response.denominator.value() + runoff_of(numbers, response, hour)
+  claim equals(ratio_at(flows, hour), rules.flow_in(rain, background, response, hour))
+
+  flow_carries_over(numbers, steady, rain, background, scale, response, hour)
+}
+
+pub proof fn rain_carries_over(numbers: [Integer], rain: [Fraction], scale: Integer) {
+  require scale.value() > 0, are_scaled(numbers, rain, scale), rules.is_rain(rain)
+  claim every depth in numbers { depth.value() >= 0 }
+}
+
+pub proof fn background_carries_over(
+  steady: Integer,
+  background: Fraction,
+  scale: Integer,
+  below: Integer,
+  flows: Series,
+) {
+  require scale.value() > 0, below.sign() > 0, is_scaled(steady, background, scale)
+  require flows.denominator.value() == scale.value() * below.value()
+  require every flow in flows.numerators { flow.value() >= steady.value() * below.value() }
+  claim rules.stays_above(flows, background)
+
+  prove every hour in 0..flows.numerators.size {
+    at_most(ratio(background), ratio_at(flows, hour))
+  } by {
+    order_over(
+      ratio(background),
+      ratio_at(flows, hour),
+      steady.value() * below.value(),
+      flows.numerators[hour].value(),
+      flows.denominator.value(),
+      flows.denominator.value(),
+    )
+  }
 }
