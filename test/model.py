@@ -79,3 +79,108 @@ def closest(storms, hours, volume):
     for at in range(len(readings)):
         pivot(at + 1, hours + 2 * at + (rows[at + 1][-1] < 0))
     return descend(-1), descend(1)
+
+
+def obstacle(storms, hours, volume):
+    """Returns why division doesn't work, or None if it does."""
+    for storm in storms:
+        start = next((hour for hour, depth in enumerate(storm.rain) if depth), len(storm.rain))
+        readings = storm.flow[start : start + hours]
+        if len(readings) < hours or None in readings:
+            continue
+
+        quotient = []
+        for lag, reading in enumerate(readings):
+            explained = dot(rain_before(storm.rain, start + lag, lag), quotient)
+            quotient.append((reading - storm.background - explained) / storm.rain[start])
+
+        if error(storms, quotient):
+            return "it leaves a remainder, so the readings disagree"
+        if min(quotient) < 0:
+            return "the quotient has a negative flow"
+        return None if sum(quotient) == volume else f"the quotient has the wrong volume, {sum(quotient)}"
+
+    return "no storm has enough readings in a row from its first rain"
+
+
+def decimal(number):
+    rounded = round(Fraction(number) * 10_000)  # Python rounds half to even.
+    return f"{'' if rounded == number * 10_000 else '~'}{rounded // 10_000}.{rounded % 10_000:04}"
+
+
+class Refusal(Exception):
+    pass
+
+
+def response_hours(storms, asked):
+    # For each hour of rain, how long its record runs from there.
+    spans = [[len(s.rain) - hour for hour, depth in enumerate(s.rain) if depth] for s in storms]
+    spans = [span for span in spans if span]
+    if spans:
+        longest = max(map(max, spans))
+        if asked and asked > longest:
+            raise Refusal(f"--hours can't be more than {longest}, since no record runs longer from its first rain")
+
+        hours = asked or max(map(min, spans))
+        if any(any(rain) for rain, _ in equations(storms, hours)):
+            return hours
+
+    raise Refusal("there's nothing to fit, since no flow reading depends on any rain")
+
+
+def notes(storms, responses):
+    hours = len(responses[0])
+    readings = equations(storms, hours)
+    if len(responses) > 1:
+        yield "Note: several responses fit equally well. The earliest is chosen, and the latest is beside it."
+
+    unseen = ", ".join(str(lag) for lag in range(hours) if not any(rain[lag] for rain, _ in readings))
+    if unseen:
+        yield f"Note: no reading covers these hours of the response, which take any spare volume: {unseen}."
+
+    observed = sum(runoff for _, runoff in readings)
+    modeled = sum(dot(rain, responses[0]) for rain, _ in readings)
+    hint = "Check the units, the background, and --area or --volume."
+    if observed > 2 * modeled:
+        yield f"Note: the readings show over twice the modeled runoff. {hint}"
+    if 2 * observed < modeled:
+        yield f"Note: the readings show under half of the modeled runoff. {hint}"
+
+
+def predicted(rain, background, response):
+    hours = len(response)
+    return [background + dot(rain_before(rain, hour, hours), response) for hour in range(len(rain) + hours - 1)]
+
+
+def flow_table(columns, show):
+    yield "hour flow latest" if len(columns) > 1 else "hour flow"
+    for hour, flows in enumerate(zip(*columns)):
+        yield " ".join([str(hour), *map(show, flows)])
+
+
+def report(storms, background, volume, asked_hours, new_rain, show):
+    """Yields the report's lines, with one space between a table's columns."""
+    hours = response_hours(storms, asked_hours)
+    earliest, latest = closest(storms, hours, volume)
+    responses = [earliest] if earliest == latest else [earliest, latest]
+    quality = "approximate" if error(storms, earliest) else "exact"
+    if reason := obstacle(storms, hours, volume):
+        yield f"Fit: {quality}, by least total absolute error."
+        yield f"Division didn't work: {reason}."
+    else:
+        yield f"Fit: {quality}, by polynomial division."
+    yield from notes(storms, responses)
+
+    yield from ["", f"Response to one unit of rain (volume {show(volume)})"]
+    yield from flow_table(responses, show)
+
+    yield from ["", f"Leftover error (total {show(error(storms, earliest))})"]
+    yield "storm background readings missing error"
+    for storm in storms:
+        missing = storm.flow.count(None)
+        counts = f"{len(storm.flow) - missing} {missing}"
+        yield f"{storm.name} {show(storm.background)} {counts} {show(error([storm], earliest))}"
+
+    if new_rain:
+        yield from ["", "Predicted flow, with the background"]
+        yield from flow_table([predicted(new_rain, background, flows) for flows in responses], show)
