@@ -2,16 +2,30 @@
 // response, so dividing the runoff by the rain gives the response back.
 import big { Integer }
 import ./fractions { Fraction, divide_exactly }
-import ./responses { Flaw, Response, is_allowed }
+import ./responses { Flaw, Response, agree_before, are_same, is_allowed, lead, sum_of_leads }
 import ./series { Series }
-import ./storms { Storm, is_exact, reproduces }
+import ./storms { Storm, is_exact, rain_in, reproduces, runoff_of }
+
+part proofs/division
 
 // Why division didn't give the response.
 pub type Obstacle = too_few_readings | remainder | flawed(Flaw)
 
+// The storm has a reading in each of the hours from its first rain, which falls at `start`.
+spec fn is_divisible(storm: Storm, start: Int, hours: Int) -> Bool {
+  0 <= start < storm.rain.size
+    and start + hours <= storm.flow.size
+    and rain_in(storm.rain, start) != 0
+    and (every hour in 0..start { rain_in(storm.rain, hour) == 0 })
+    and every hour in start..start + hours { storm.flow[hour] is not none }
+}
+
 // Returns the quotient's first terms, or none if the storm lacks a reading that they depend on.
 fn quotient(storm: Storm, hours: Size) -> Series? {
   claim if result is some(flows) { flows.numerators.size == hours }
+  claim if result is not none {
+    storm.first_rain() is some(start) and is_divisible(storm, start, hours)
+  }
 
   start = try storm.first_rain()
   rain = storm.rain[start..]
@@ -41,9 +55,23 @@ pub fn divide(storms: [Storm], hours: Size, volume: Fraction) -> Response {
     every storm in storms { reproduces(storm, result.flows) }
   }
 
+  claim if succeeds {
+    every other: Series {
+      if other.numerators.size == hours and (every storm in storms { reproduces(storm, other) }) {
+        are_same(other, result.flows)
+      }
+    }
+  }
+
   for storm in storms {
     flows = quotient(storm, hours) else continue
     if not is_exact(storms, flows) { fail Obstacle.remainder }
+    prove every other: Series {
+      if other.numerators.size == hours and reproduces(storm, other) { are_same(other, flows) }
+    } by {
+      quotient_is_unique(storm, storm.first_rain() else 0, other, flows, hours)
+    }
+
     return Response(flows, volume) catch flaw { fail Obstacle.flawed(flaw) }
   }
 

@@ -15,6 +15,21 @@ pub spec fn is_allowed(flows: Series, hours: Int, volume: Fraction) -> Bool {
   flows.numerators.size == hours and is_nonnegative(flows) and carries(flows, volume)
 }
 
+// How much more flow `a` has than `b` in one hour, times both denominators.
+pub spec fn lead(a: Series, b: Series, hour: Int) -> Int {
+  if not (0 <= hour < a.numerators.size and hour < b.numerators.size) { return 0 }
+  a.numerators[hour].value() * b.denominator.value()
+    - b.numerators[hour].value() * a.denominator.value()
+}
+
+pub spec fn agree_before(a: Series, b: Series, hour: Int) -> Bool {
+  every earlier in 0..hour { lead(a, b, earlier) == 0 }
+}
+
+pub spec fn are_same(a: Series, b: Series) -> Bool {
+  a.numerators.size == b.numerators.size and agree_before(a, b, a.numerators.size)
+}
+
 pub type Response { pub readonly flows: Series, pub readonly volume: Fraction }
   claim is_nonnegative(@flows)
   claim carries(@flows, @volume)
@@ -34,4 +49,28 @@ pub fn Response.new(take flows: Series, volume: Fraction) -> Response {
   carried = flows.total()
   if carried.compare(volume) != 0 { fail Flaw.wrong_volume(carried) }
   Response { flows, volume }
+}
+
+// A weighted sum of the leads is the difference between the two responses' weighted sums.
+pub proof fn sum_of_leads(a: Series, b: Series, weight: fn(Int) -> Int) {
+  require a.numerators.size == b.numerators.size
+  claim range_list(0, a.numerators.size).sum(lag => weight(lag) * lead(a, b, lag))
+    == range_list(0, a.numerators.size).sum(lag => weight(lag) * a.numerators[lag].value())
+        * b.denominator.value()
+      - range_list(0, b.numerators.size).sum(lag => weight(lag) * b.numerators[lag].value())
+        * a.denominator.value()
+
+  lags = range_list(0, a.numerators.size)
+  sum_scaled(
+    lags,
+    b.denominator.value(),
+    lag => weight(lag) * a.numerators[lag].value(),
+    lag => weight(lag) * a.numerators[lag].value() * b.denominator.value(),
+  )
+  sum_scaled(
+    lags,
+    a.denominator.value(),
+    lag => weight(lag) * b.numerators[lag].value(),
+    lag => weight(lag) * b.numerators[lag].value() * a.denominator.value(),
+  )
 }

@@ -1,0 +1,22 @@
+part of division
+
+// Each reading brings in one more hour of the response, and so fixes it.
+proof fn quotient_is_unique(storm: Storm, start: Int, a: Series, b: Series, hours: Int) {
+  require is_divisible(storm, start, a.numerators.size), b.numerators.size == a.numerators.size
+  require reproduces(storm, a), reproduces(storm, b), 0 <= hours <= a.numerators.size
+  claim agree_before(a, b, hours)
+  decreases hours
+
+  if hours > 0 {
+    last = hours - 1
+    hour = start + last
+    lags = range_list(0, a.numerators.size)
+    quotient_is_unique(storm, start, a, b, last)
+    sum_of_leads(a, b, lag => rain_in(storm.rain, hour - lag))
+    prove storm.flow[hour] is not none
+    prove runoff_of(storm.rain, a, hour) * b.denominator.value()
+      == runoff_of(storm.rain, b, hour) * a.denominator.value()
+    sum_differs_at(lags, last, lag => rain_in(storm.rain, hour - lag) * lead(a, b, lag), _ => 0)
+    prove rain_in(storm.rain, start) * lead(a, b, last) == 0
+  }
+}
