@@ -12,10 +12,13 @@ pub spec fn modeled(equation: Equation, response: Series) -> Int {
     .sum(lag => rain_in(equation.rain, lag) * response.numerators[lag].value())
 }
 
-// How far the response is from meeting the equation, times the response's denominator.
+// How far the reading is above the modeled flow, times the response's denominator.
+pub spec fn residual(equation: Equation, response: Series) -> Int {
+  equation.runoff.value() * response.denominator.value() - modeled(equation, response)
+}
+
 pub spec fn miss(equation: Equation, response: Series) -> Int {
-  residual = equation.runoff.value() * response.denominator.value() - modeled(equation, response)
-  max(residual, -residual)
+  max(residual(equation, response), -residual(equation, response))
 }
 
 pub spec fn total_miss(equations: [Equation], response: Series) -> Int {

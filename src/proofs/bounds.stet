@@ -4,9 +4,24 @@ spec fn weighted_model(equations: [Equation], weights: Series, response: Series)
   range_list(0, equations.size).sum(at => weight_at(weights, at) * modeled(equations[at], response))
 }
 
-proof fn weight_shrinks(weight: Int, limit: Int, residual: Int) {
+proof fn weight_shrinks(weight: Int, limit: Int, gap: Int) {
   require -limit <= weight <= limit
-  claim weight * residual <= limit * max(residual, -residual)
+  claim weight * gap <= limit * max(gap, -gap)
+}
+
+proof fn weighted_residuals(equations: [Equation], weights: Series, response: Series) {
+  claim range_list(0, equations.size)
+      .sum(at => weight_at(weights, at) * residual(equations[at], response))
+    == response.denominator.value() * weighted_runoff(equations, weights)
+      - weighted_model(equations, weights, response)
+
+  scale = response.denominator.value()
+  sum_scaled(
+    range_list(0, equations.size),
+    scale,
+    at => weight_at(weights, at) * equations[at].runoff.value(),
+    at => scale * (weight_at(weights, at) * equations[at].runoff.value()),
+  )
 }
 
 // The weighted sum of the residuals is at most the total error.
@@ -17,26 +32,15 @@ proof fn weights_shrink_the_error(equations: [Equation], weights: Series, respon
     <= weights.denominator.value() * total_miss(equations, response)
 
   rows = range_list(0, equations.size)
-  scale = response.denominator.value()
   limit = weights.denominator.value()
   prove every at in 0..equations.size {
-    scale * (weight_at(weights, at) * equations[at].runoff.value())
-        - weight_at(weights, at) * modeled(equations[at], response)
+    weight_at(weights, at) * residual(equations[at], response)
       <= limit * miss(equations[at], response)
   } by {
-    weight_shrinks(
-      weight_at(weights, at),
-      limit,
-      equations[at].runoff.value() * scale - modeled(equations[at], response),
-    )
+    weight_shrinks(weight_at(weights, at), limit, residual(equations[at], response))
   }
 
-  sum_scaled(
-    rows,
-    scale,
-    at => weight_at(weights, at) * equations[at].runoff.value(),
-    at => scale * (weight_at(weights, at) * equations[at].runoff.value()),
-  )
+  weighted_residuals(equations, weights, response)
   sum_scaled(
     rows,
     limit,
@@ -131,4 +135,99 @@ proof fn weak_duality(
   weights_shrink_the_error(equations, weights, response)
   model_is_limited(equations, weights, response, most)
   sign_follows_value(volume.denominator)
+}
+
+// If no term is larger than its counterpart and the sums are equal, so are the terms.
+proof fn terms_are_equal(small: [Int], large: [Int]) {
+  require small.size == large.size, every at in 0..small.size { small[at] <= large[at] }
+  require large.sum() <= small.sum()
+  claim every at in 0..small.size { small[at] == large[at] }
+}
+
+proof fn misses_are_weighed_fully(equations: [Equation], weights: Series, response: Series) {
+  require are_weights(weights, equations)
+  require weights.denominator.value() * total_miss(equations, response)
+    <= response.denominator.value() * weighted_runoff(equations, weights)
+      - weighted_model(equations, weights, response)
+  claim every at, equation in equations {
+    weight_at(weights, at) * residual(equation, response)
+      == weights.denominator.value() * miss(equation, response)
+  }
+
+  rows = range_list(0, equations.size)
+  limit = weights.denominator.value()
+  prove every at in 0..equations.size {
+    weight_at(weights, at) * residual(equations[at], response)
+      <= limit * miss(equations[at], response)
+  } by {
+    weight_shrinks(weight_at(weights, at), limit, residual(equations[at], response))
+  }
+
+  weighted_residuals(equations, weights, response)
+  sum_scaled(
+    rows,
+    limit,
+    at => miss(equations[at], response),
+    at => limit * miss(equations[at], response),
+  )
+  terms_are_equal(
+    rows.map(at => weight_at(weights, at) * residual(equations[at], response)),
+    rows.map(at => limit * miss(equations[at], response)),
+  )
+}
+
+proof fn flow_goes_to_most_rain(
+  equations: [Equation],
+  weights: Series,
+  response: Series,
+  most: Int,
+) {
+  require is_nonnegative(response)
+  require every lag in 0..response.numerators.size {
+    weighted_rain(equations, weights, lag) <= most
+  }
+
+  require most * sum_of(response.numerators) <= weighted_model(equations, weights, response)
+  claim every lag, flow in response.numerators {
+    flow.value() == 0 or weighted_rain(equations, weights, lag) == most
+  }
+
+  flows = response.numerators
+  lags = range_list(0, flows.size)
+  model_by_lags(equations, weights, response)
+  sum_scaled(lags, most, lag => flows[lag].value(), lag => most * flows[lag].value())
+  terms_are_equal(
+    lags.map(lag => weighted_rain(equations, weights, lag) * flows[lag].value()),
+    lags.map(lag => most * flows[lag].value()),
+  )
+}
+
+proof fn complementary_slackness(
+  equations: [Equation],
+  weights: Series,
+  response: Series,
+  volume: Fraction,
+  most: Int,
+) {
+  require are_weights(weights, equations), is_allowed(response, response.numerators.size, volume)
+  require every lag in 0..response.numerators.size {
+    weighted_rain(equations, weights, lag) <= most
+  }
+
+  require total_miss(equations, response)
+      * (weights.denominator.value() * volume.denominator.value())
+    <= (
+      weighted_runoff(equations, weights) * volume.denominator.value()
+        - most * volume.numerator.value()
+    ) * response.denominator.value()
+  claim is_tight(response, equations, weights)
+
+  sign_follows_value(volume.denominator)
+  prove weights.denominator.value() * total_miss(equations, response)
+    <= response.denominator.value() * weighted_runoff(equations, weights)
+      - most * sum_of(response.numerators)
+  weights_shrink_the_error(equations, weights, response)
+  model_is_limited(equations, weights, response, most)
+  misses_are_weighed_fully(equations, weights, response)
+  flow_goes_to_most_rain(equations, weights, response, most)
 }
