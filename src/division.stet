@@ -2,7 +2,9 @@
 // response, so dividing the runoff by the rain gives the response back.
 import big { Integer }
 import ./fractions { Fraction, divide_exactly }
-import ./responses { Flaw, Response, agree_before, are_same, is_allowed, lead, sum_of_leads }
+import ./responses {
+  Flaw, Response, agree_before, are_same, is_allowed, lead, sum_of_leads, weighed,
+}
 import ./series { Series }
 import ./storms { Storm, is_exact, rain_in, reproduces, runoff_of }
 

@@ -25,6 +25,23 @@ pub spec fn total_miss(equations: [Equation], response: Series) -> Int {
   equations.sum(equation => miss(equation, response))
 }
 
+fn Equation.runoff_from(self, response: Series) -> Integer {
+  claim result.value() == modeled(self, response)
+
+  var total = Integer.from_int(0)
+  for lag, flow in response.numerators {
+    if @rain.get(lag) is some(depth) { total = total.add(depth.mul(flow)) }
+  }
+
+  total
+}
+
+pub fn Equation.is_met_by(self, response: Series) -> Bool {
+  claim result == (residual(self, response) == 0)
+
+  @runoff_from(response).compare(@runoff.mul(response.denominator)) == 0
+}
+
 fn equation_at(storm: Storm, hour: Size, hours: Size) -> Equation? {
   claim (result is none) == (storm.flow[hour] is none)
   claim if result is some(equation) {

@@ -72,9 +72,9 @@ fn is_same(a: Series, b: Series) -> Bool {
 
 fn closest_fit(storms: [Storm], hours: Size, volume: Fraction, obstacle: Obstacle) -> Fit {
   solution = simplex.solve(equations_of(storms, hours), hours, volume)
-  earliest = verified(solution.earliest, solution.weights, storms, hours, volume)
+  earliest = verified(solution.earliest.flows, solution.weights, storms, hours, volume)
     else panic("the search finds a closest response")
-  latest = verified(solution.latest, solution.weights, storms, hours, volume)
+  latest = verified(solution.latest.flows, solution.weights, storms, hours, volume)
     else panic("the search finds a closest response")
 
   Fit {

@@ -30,6 +30,13 @@ pub spec fn are_same(a: Series, b: Series) -> Bool {
   a.numerators.size == b.numerators.size and agree_before(a, b, a.numerators.size)
 }
 
+// In the first hour where they differ, if there is one, `a` has more flow.
+pub spec fn is_no_later(a: Series, b: Series) -> Bool {
+  every hour in 0..a.numerators.size {
+    if agree_before(a, b, hour) { lead(a, b, hour) >= 0 }
+  }
+}
+
 pub type Response { pub readonly flows: Series, pub readonly volume: Fraction }
   claim is_nonnegative(@flows)
   claim carries(@flows, @volume)
@@ -51,26 +58,30 @@ pub fn Response.new(take flows: Series, volume: Fraction) -> Response {
   Response { flows, volume }
 }
 
-// A weighted sum of the leads is the difference between the two responses' weighted sums.
-pub proof fn sum_of_leads(a: Series, b: Series, weight: fn(Int) -> Int) {
-  require a.numerators.size == b.numerators.size
-  claim range_list(0, a.numerators.size).sum(lag => weight(lag) * lead(a, b, lag))
-    == range_list(0, a.numerators.size).sum(lag => weight(lag) * a.numerators[lag].value())
-        * b.denominator.value()
-      - range_list(0, b.numerators.size).sum(lag => weight(lag) * b.numerators[lag].value())
-        * a.denominator.value()
+pub spec fn weighed(weights: [Int], flows: Series) -> Int {
+  range_list(0, flows.numerators.size)
+    .sum(lag => (weights.get(lag) else 0) * flows.numerators[lag].value())
+}
 
-  lags = range_list(0, a.numerators.size)
+// A weighted sum of the leads is the difference between the two responses' weighted sums.
+pub proof fn sum_of_leads(weights: [Int], a: Series, b: Series) {
+  require weights.size == a.numerators.size == b.numerators.size
+  claim range_list(0, weights.size).sum(lag => weights[lag] * lead(a, b, lag))
+    == weighed(weights, a) * b.denominator.value() - weighed(weights, b) * a.denominator.value()
+
+  scale_weighed(weights, a, b.denominator.value())
+  scale_weighed(weights, b, a.denominator.value())
+}
+
+proof fn scale_weighed(weights: [Int], flows: Series, factor: Int) {
+  require weights.size == flows.numerators.size
+  claim weighed(weights, flows) * factor
+    == range_list(0, weights.size).sum(lag => weights[lag] * flows.numerators[lag].value() * factor)
+
   sum_scaled(
-    lags,
-    b.denominator.value(),
-    lag => weight(lag) * a.numerators[lag].value(),
-    lag => weight(lag) * a.numerators[lag].value() * b.denominator.value(),
-  )
-  sum_scaled(
-    lags,
-    a.denominator.value(),
-    lag => weight(lag) * b.numerators[lag].value(),
-    lag => weight(lag) * b.numerators[lag].value() * a.denominator.value(),
+    range_list(0, weights.size),
+    factor,
+    lag => (weights.get(lag) else 0) * flows.numerators[lag].value(),
+    lag => weights[lag] * flows.numerators[lag].value() * factor,
   )
 }

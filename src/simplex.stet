@@ -9,26 +9,23 @@
 // choose the route, and have no effect on the answer.
 import big { Integer }
 import random
-import ./corners { Corner, Normal, unit_vector }
+import ./corners { Corner, Edge, Normal, unit_vector }
 import ./equations { Equation }
 import ./fractions { Fraction, divide_exactly, gcd }
 import ./series { Series, sum }
+import ./ties { Exit, Extreme, Kind, Tiebreak }
 
 const largest_nudge = 1 << 40
 
 // `earliest` and `latest` both have the least error. Of all that do, one has the most flow in the
 // first hour, then in the second and so on, and the other has the least. `weights` has one weight
 // for each equation, for `bounds.least_error`.
-pub data Solution { earliest: Series, latest: Series, weights: Series }
+pub data Solution { earliest: Extreme, latest: Extreme, weights: Series }
 
-type Tiebreak = earliest | latest
-
-// A floor is where one hour's flow is zero.
-type Kind = floor | volume | reading
 data Plane { kind: Kind, normal: Normal, target: Integer }
 
-// The unknowns are the response's flows times `scale`.
-data Problem { hours: Size, planes: List<Plane>, scale: Integer }
+// The unknowns are the response's flows times `scale`. The rain has been divided by `common`.
+data Problem { hours: Size, planes: List<Plane>, scale: Integer, common: Integer }
 
 // A way out of a corner, and how fast the error changes along it.
 data Move { edge: Size, direction: List<Integer>, slope: Integer }
@@ -46,7 +43,7 @@ fn Problem.new(equations: [Equation], hours: Size, volume: Fraction) -> Problem 
   if common.is_zero() { common = Integer.from_int(1) }
 
   var planes = List.filled_by(hours, hour => Plane {
-    kind: :floor,
+    kind: :floor(hour),
     normal: Normal.of(unit_vector(hour, hours)),
     target: Integer.from_int(0),
   })
@@ -57,15 +54,15 @@ fn Problem.new(equations: [Equation], hours: Size, volume: Fraction) -> Problem 
     target: volume.numerator.mul(common),
   })
 
-  for equation in equations {
+  for at, equation in equations {
     planes.push(Plane {
-      kind: :reading,
+      kind: :reading(at),
       normal: Normal.of(equation.rain.map(depth => divide_exactly(depth, common))),
       target: equation.runoff.mul(volume.denominator),
     })
   }
 
-  Problem { hours, planes, scale: common.mul(volume.denominator) }
+  Problem { hours, planes, scale: common.mul(volume.denominator), common }
 }
 
 // The response whose whole volume arrives in the first hour.
@@ -89,7 +86,7 @@ fn Problem.gaps(self, corner: Corner, targets: [Integer]) -> List<Integer> {
 fn Problem.gains(self, corner: Corner, gaps: [Integer]) -> List<Integer> {
   var pull = List.filled(@hours, Integer.from_int(0))
   for at, plane in @planes {
-    if plane.kind is not :reading { continue }
+    if plane.kind is not :reading(_) { continue }
     for term in plane.normal.terms {
       pull[term.axis] = pull[term.axis].add(term.coefficient.mul_int(gaps[at].sign()))
     }
@@ -116,9 +113,9 @@ fn Problem.best_move(self, corner: Corner, gaps: [Integer], tiebreak: Tiebreak) 
     edge = corner.edges[at]
     move = match @planes[edge.plane].kind {
       :volume => continue
-      :floor => Move { edge: at, direction: edge.direction, slope: gain.neg() }
+      :floor(_) => Move { edge: at, direction: edge.direction, slope: gain.neg() }
       // A reading can be left on either side, at the cost of missing it.
-      :reading => Move {
+      :reading(_) => Move {
         edge: at,
         direction: if gain.sign() < 0 {
           edge.direction.map(part => part.neg())
@@ -155,7 +152,7 @@ fn Problem.end_of(self, move: Move, gaps: [Integer]) -> Size {
 
     // Past a reading, its error grows as fast as it was shrinking.
     slope = slope.add(crossing.rate.mul_int(2))
-    if @planes[crossing.plane].kind is :floor or slope.sign() >= 0 { return crossing.plane }
+    if @planes[crossing.plane].kind is :floor(_) or slope.sign() >= 0 { return crossing.plane }
   }
 }
 
@@ -187,9 +184,20 @@ fn Problem.descend(
 
 fn Problem.targets(self) -> List<Integer> { @planes.map(plane => plane.target) }
 
-fn Problem.response_at(self, corner: Corner) -> Series {
+// The check sees the rain undivided, which makes each reading's normal `common` times as long, so
+// the other planes' edges are lengthened to match.
+fn Problem.exit_along(self, edge: Edge) -> Exit {
+  kind = @planes[edge.plane].kind
+  if kind is :reading(_) { return Exit { kind, direction: edge.direction } }
+  Exit { kind, direction: edge.direction.map(part => part.mul(@common)) }
+}
+
+fn Problem.response_at(self, corner: Corner) -> Extreme {
   point = corner.point(@targets())
-  Series { numerators: point.numerators, denominator: point.denominator.mul(@scale) }
+  Extreme {
+    flows: Series { numerators: point.numerators, denominator: point.denominator.mul(@scale) },
+    exits: corner.edges.map(edge => @exit_along(edge)),
+  }
 }
 
 // A reading that the best corner misses weighs 1 or -1, by its side. Those that it matches weigh

@@ -6,7 +6,7 @@ import ./storms { Storm }
 // so that the search has to notice and try again.
 fn solved(storms: [Storm], hours: Size) -> (Text, Text) {
   solution = solve(equations_of(storms, hours), hours, Fraction.whole(1), each(1, 96))
-  (written(solution.earliest), written(solution.latest))
+  (written(solution.earliest.flows), written(solution.latest.flows))
 }
 
 test "two storms that agree outvote one that doesn't" {

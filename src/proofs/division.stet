@@ -12,11 +12,14 @@ proof fn quotient_is_unique(storm: Storm, start: Int, a: Series, b: Series, hour
     hour = start + last
     lags = range_list(0, a.numerators.size)
     quotient_is_unique(storm, start, a, b, last)
-    sum_of_leads(a, b, lag => rain_in(storm.rain, hour - lag))
+    rain = lags.map(lag => rain_in(storm.rain, hour - lag))
+    sum_of_leads(rain, a, b)
+    prove weighed(rain, a) == runoff_of(storm.rain, a, hour)
+    prove weighed(rain, b) == runoff_of(storm.rain, b, hour)
     prove storm.flow[hour] is not none
     prove runoff_of(storm.rain, a, hour) * b.denominator.value()
       == runoff_of(storm.rain, b, hour) * a.denominator.value()
-    sum_differs_at(lags, last, lag => rain_in(storm.rain, hour - lag) * lead(a, b, lag), _ => 0)
+    sum_differs_at(lags, last, lag => rain[lag] * lead(a, b, lag), _ => 0)
     prove rain_in(storm.rain, start) * lead(a, b, last) == 0
   }
 }
