@@ -21,15 +21,25 @@ test "the smallest disagreement isn't exact" {
   expect not fit([storm_of([2 * half, 0], [half, half + 1])], 2, one()).is_exact
 }
 
-test "the check refuses an answer that's worse, negative, too small or too long" {
-  storms = [storm_of([4, 0], [1, 3]), storm_of([4, 0], [3, 1])]
-  weights = series_of([-1, 1, 1, -1])
-  expect verified(series_of([2, 2], over: 4), weights, storms, 2, one()) is not none
+fn tied_storms() -> List<Storm> { [storm_of([4, 0], [1, 3]), storm_of([4, 0], [3, 1])] }
 
-  wrong: List<List<Int>> = [[4, 0], [5, -1], [1, 1], [2, 2, 0]]
-  for flows in wrong {
-    expect verified(series_of(flows, over: 4), weights, storms, 2, one()) is none
-  }
+// Checks the search's earliest answer, after changing its flows to these quarters.
+fn is_accepted(quarters: [Int], tiebreak: Tiebreak = :earliest) -> Bool {
+  solution = simplex.solve(equations_of(tied_storms(), 2), 2, one())
+  extreme = Extreme { ..solution.earliest, flows: series_of(quarters, over: 4) }
+  verified(extreme, tiebreak, series_of([-1, 1, 1, -1]), tied_storms(), 2, one()) is not none
+}
+
+test "the check refuses an answer that's worse, negative, too small or too long" {
+  expect is_accepted([3, 1])
+
+  wrong: List<List<Int>> = [[4, 0], [5, -1], [1, 1], [2, 2, 0], [3, 1, 0]]
+  for quarters in wrong { expect not is_accepted(quarters) }
+}
+
+test "the check refuses a closest answer that loses the tiebreak" {
+  expect not is_accepted([2, 2]) and not is_accepted([1, 3])
+  expect not is_accepted([3, 1], :latest)
 }
 
 // Few values, so that ties and shared corners are common.

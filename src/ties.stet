@@ -24,6 +24,10 @@ pub data Exit { kind: Kind, direction: List<Integer> }
 // A response, and the edges of the corner that it's in.
 pub data Extreme { flows: Series, exits: List<Exit> }
 
+pub spec fn wins(flows: Series, other: Series, tiebreak: Tiebreak) -> Bool {
+  if tiebreak is :earliest { is_no_later(flows, other) } else { is_no_later(other, flows) }
+}
+
 // How each hour's flow changes from one response to another, times both denominators.
 spec fn change(from: Series, to: Series) -> [Int] {
   range_list(0, from.numerators.size).map(hour => lead(to, from, hour))
@@ -34,6 +38,7 @@ spec fn forward(flows: Series, other: Series, tiebreak: Tiebreak) -> [Int] {
   if tiebreak is :earliest { change(flows, other) } else { change(other, flows) }
 }
 
+// `other` is allowed, and has what it takes to meet the bound that these weights give.
 pub spec fn is_rival(
   other: Series,
   flows: Series,
@@ -122,8 +127,10 @@ fn wall_at(
   }
 }
 
+// The same wall, for changes that go the other way.
 fn reversed(take wall: Wall) -> Wall { Wall { ..wall, side: -wall.side } }
 
+// Returns true only if the response wins the tiebreak against all that meet the weights' bound.
 pub fn is_extreme(
   extreme: Extreme,
   tiebreak: Tiebreak,
@@ -136,10 +143,7 @@ pub fn is_extreme(
   claim if result {
     every other: Series {
       if is_rival(other, extreme.flows, equations, weights, volume) {
-        match tiebreak {
-          :earliest => is_no_later(extreme.flows, other)
-          :latest => is_no_later(other, extreme.flows)
-        }
+        wins(extreme.flows, other, tiebreak)
       }
     }
   }
@@ -169,12 +173,7 @@ pub fn is_extreme(
 
   if not cones.check(walls, hours) { return false }
   prove every other: Series {
-    if is_rival(other, flows, equations, weights, volume) {
-      match tiebreak {
-        :earliest => is_no_later(flows, other)
-        :latest => is_no_later(other, flows)
-      }
-    }
+    if is_rival(other, flows, equations, weights, volume) { wins(flows, other, tiebreak) }
   } by {
     if tiebreak is :earliest {
       walls_give_order(walls, flows, other)
