@@ -52,7 +52,10 @@ fn quotient(storm: Storm, hours: Size) -> Series? {
 // Returns the response that reproduces every reading, if dividing finds one. One storm is enough to
 // try, since no other response could reproduce the readings that were divided.
 pub fn divide(storms: [Storm], hours: Size, volume: Fraction) -> Response {
-  claim if succeeds { is_allowed(result.flows, hours, volume) }
+  claim if succeeds {
+    is_allowed(result.flows, hours, volume) and result.volume == volume
+  }
+
   claim if succeeds {
     every storm in storms { reproduces(storm, result.flows) }
   }

@@ -57,7 +57,9 @@ fn verified(
 ) -> Response? {
   proved require hours > 0
   claim if result is some(response) {
-    is_allowed(response.flows, hours, volume) and is_closest(response.flows, storms, hours, volume)
+    is_allowed(response.flows, hours, volume)
+      and is_closest(response.flows, storms, hours, volume)
+      and response.volume == volume
   }
 
   claim if result is some(response) {
@@ -154,7 +156,7 @@ fn closest_fit(storms: [Storm], hours: Size, volume: Fraction, obstacle: Obstacl
 pub fn fit(storms: [Storm], hours: Size, volume: Fraction) -> Fit {
   require hours > 0, volume.sign() > 0
 
-  claim is_allowed(result.response.flows, hours, volume)
+  claim is_allowed(result.response.flows, hours, volume) and result.response.volume == volume
   claim result.is_exact == every storm in storms { reproduces(storm, result.response.flows) }
   claim is_closest(result.response.flows, storms, hours, volume)
   claim if result.rival is some(rival) {

@@ -64,6 +64,18 @@ pub spec fn is_closest(
   }
 }
 
+// `other` is an allowed response that has no more error than this one.
+pub spec fn ties_with(
+  other: Series,
+  response: Series,
+  records: [Record],
+  background: Fraction,
+  volume: Fraction,
+) -> Bool {
+  is_allowed(other, response.numerators.size, volume)
+    and at_most(total_error(records, background, other), total_error(records, background, response))
+}
+
 // The flows are those that the rain gives, in every hour until the last of it has run off.
 pub spec fn predicts(
   flows: Series,

@@ -6,7 +6,7 @@ import ./ratios {
   times_over, total, total_over,
 }
 import ./records { Record }
-import ./fitting { is_closest }
+import ./fitting { is_closest, ties_with }
 import ./responses { is_allowed }
 import ./rules
 import ./series { Series }

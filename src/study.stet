@@ -1,6 +1,6 @@
 // Goes from the storms' records to all that the report says, in the user's own units.
 import big { Integer }
-import ./fitting { Fit }
+import ./fitting { Fit, settles }
 import ./fractions { Fraction }
 import ./ratios { equals, ratio, ratio_at }
 import ./records { Record }
@@ -126,6 +126,7 @@ pub fn study(records: [Record], question: Question) -> Findings {
   claim if succeeds {
     is_nonnegative(result.fit.response.flows)
       and carries(result.fit.response.flows, question.volume)
+      and result.fit.response.volume == question.volume
   }
 
   // "Exact" means that every reading is reproduced.
@@ -138,6 +139,23 @@ pub fn study(records: [Record], question: Question) -> Findings {
   // The error that's minimized is that of the records, where a missing reading adds none.
   claim if succeeds {
     rules.is_closest(result.fit.response.flows, records, question.background, question.volume)
+  }
+
+  // A rival is as good as the response. Without one, nothing else is.
+  claim if succeeds and result.fit.rival is some(rival) {
+    rules.ties_with(
+      rival.flows, result.fit.response.flows, records, question.background, question.volume,
+    )
+  }
+
+  claim if succeeds {
+    every other: Series {
+      if rules.ties_with(
+        other, result.fit.response.flows, records, question.background, question.volume,
+      ) {
+        settles(result.fit, other)
+      }
+    }
   }
 
   // Each storm has its own leftover error, and the total is their sum.
@@ -178,6 +196,10 @@ pub fn study(records: [Record], question: Question) -> Findings {
   response = fit.response.flows
   proof scaling.all_carry_over(storms, records, question.background, scale, response)
   proof scaling.closest_carries_over(
+    storms, records, question.background, scale, response, question.volume,
+  )
+
+  proof scaling.ties_carry_over(
     storms, records, question.background, scale, response, question.volume,
   )
 

@@ -172,7 +172,24 @@ pub proof fn closest_carries_over(
   }
 }
 
-pub proof fn order_carries_over(
+pub proof fn ties_carry_over(
+  storms: [Storm],
+  records: [Record],
+  background: Fraction,
+  scale: Integer,
+  response: Series,
+  volume: Fraction,
+) {
+  require are_scaled_storms(storms, records, background, scale)
+  claim every other: Series {
+    rules.ties_with(other, response, records, background, volume)
+      == ties_with(other, response, storms, volume)
+  } by {
+    order_carries_over(storms, records, background, scale, other, response)
+  }
+}
+
+proof fn order_carries_over(
   storms: [Storm],
   records: [Record],
   background: Fraction,
