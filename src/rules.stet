@@ -97,6 +97,20 @@ pub spec fn is_rain(depths: [Fraction]) -> Bool {
   every depth in depths { depth.numerator.value() >= 0 }
 }
 
+pub spec fn is_wet(record: Record, hour: Int) -> Bool {
+  0 <= hour < record.rain.size and record.rain[hour].numerator.value() != 0
+}
+
+// Some reading was taken while it rained, and some record runs for that many hours from some rain.
+pub spec fn can_be_fitted(records: [Record], hours: Int) -> Bool {
+  (any record in records {
+    any hour, flow in record.flow { flow is not none and is_wet(record, hour) }
+  })
+    and any record in records {
+      any hour in 0..record.flow.size { is_wet(record, hour) and hour + hours <= record.flow.size }
+    }
+}
+
 // A gap in a record never counts against a response: without a reading, a storm has no error.
 pub proof fn gaps_add_no_error(record: Record, background: Fraction, response: Series) {
   require every flow in record.flow { flow is none }

@@ -10,7 +10,9 @@ import ./fitting { is_closest, ties_with }
 import ./responses { is_allowed }
 import ./rules
 import ./series { Series }
-import ./storms { Storm, error_of_all, hour_error, rain_in, reproduces, runoff_of, storm_error }
+import ./storms {
+  Storm, error_of_all, hour_error, is_read_in_rain, rain_in, reproduces, runoff_of, storm_error,
+}
 
 part proofs/scaling
 

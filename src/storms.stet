@@ -20,6 +20,10 @@ pub spec fn rain_in(rain: [Integer], hour: Int) -> Int {
   if 0 <= hour < rain.size { rain[hour].value() } else { 0 }
 }
 
+pub spec fn is_read_in_rain(storm: Storm) -> Bool {
+  any hour, flow in storm.flow { flow is not none and rain_in(storm.rain, hour) != 0 }
+}
+
 // The flow that the rain adds in one hour. Like the errors below, it's multiplied by the response's
 // denominator.
 pub spec fn runoff_of(rain: [Integer], response: Series, hour: Int) -> Int {

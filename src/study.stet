@@ -8,7 +8,7 @@ import ./responses { carries, is_nonnegative }
 import ./rules
 import ./scaling { amounts_in, common_scale, is_scaled_storm, scaled, scaled_storms }
 import ./series { Series }
-import ./storms { Storm, predict, runoff, total_error }
+import ./storms { Storm, is_read_in_rain, predict, runoff, total_error }
 
 pub type Hours = Int where it >= 1
 
@@ -54,6 +54,11 @@ pub fn Refusal.message(self) -> Text {
 // Returns the length that was asked for, or else that of the longest quotient of flow by rain.
 fn response_hours(storms: [Storm], asked: Hours?) -> Hours {
   claim if succeeds and asked is some(hours) { result == hours }
+  claim if any storm in storms {
+    storm.first_rain() is some(first) and first + (asked else 1) <= storm.flow.size
+  } {
+    succeeds
+  }
 
   var longest_record = 0, longest_quotient = 0
   for storm in storms {
@@ -72,6 +77,14 @@ fn has_reading_after_rain(storm: Storm, lag: Int) -> Bool {
   any hour in lag..storm.flow.size {
     storm.flow[hour] is not none and not storm.rain[hour - lag].is_zero()
   }
+}
+
+fn unseen_in(storms: [Storm], hours: Hours) -> List<Int> {
+  claim if any storm in storms { is_read_in_rain(storm) } { result.size < hours }
+
+  List
+    .filled_by(hours, lag => Int(lag))
+    .filter(lag => not storms.any(storm => has_reading_after_rain(storm, lag)))
 }
 
 fn balance_of(storms: [Storm], response: Series) -> Balance {
@@ -127,6 +140,13 @@ pub fn study(records: [Record], question: Question) -> Findings {
     is_nonnegative(result.fit.response.flows)
       and carries(result.fit.response.flows, question.volume)
       and result.fit.response.volume == question.volume
+  }
+
+  // Records that can be fitted are never refused, and the response has the length that was asked
+  // for.
+  claim if rules.can_be_fitted(records, question.hours else 1) { succeeds }
+  claim if succeeds and question.hours is some(asked) {
+    result.fit.response.flows.numerators.size == asked
   }
 
   // "Exact" means that every reading is reproduced.
@@ -186,10 +206,15 @@ pub fn study(records: [Record], question: Question) -> Findings {
   scale = common_scale(records.flat_map(amounts_in) + question.new_rain + [question.background])
   storms = scaled_storms(records, question.background, scale)
 
+  proof scaling.readings_carry_over(
+    storms,
+    records,
+    question.background,
+    scale,
+    question.hours else 1,
+  )
   hours = response_hours(storms, question.hours)
-  unseen_hours = List
-    .filled_by(hours, lag => Int(lag))
-    .filter(lag => not storms.any(storm => has_reading_after_rain(storm, lag)))
+  unseen_hours = unseen_in(storms, hours)
   if unseen_hours.size == hours { fail Refusal.nothing_to_fit }
 
   fit = fitting.fit(storms, hours, question.volume)

@@ -267,3 +267,33 @@ pub proof fn background_carries_over(
     )
   }
 }
+
+proof fn wet_hours_carry_over(storm: Storm, record: Record, background: Fraction, scale: Integer) {
+  require scale.value() > 0, is_scaled_storm(storm, record, background, scale)
+  claim every hour in 0..record.flow.size {
+    rules.is_wet(record, hour) == (rain_in(storm.rain, hour) != 0)
+  }
+}
+
+pub proof fn readings_carry_over(
+  storms: [Storm],
+  records: [Record],
+  background: Fraction,
+  scale: Integer,
+  hours: Int,
+) {
+  require are_scaled_storms(storms, records, background, scale)
+  claim if rules.can_be_fitted(records, hours) {
+    (any storm in storms { is_read_in_rain(storm) }) and any storm in storms {
+      storm.first_rain() is some(first) and first + hours <= storm.flow.size
+    }
+  }
+
+  prove every at, record in records {
+    every hour in 0..record.flow.size {
+      rules.is_wet(record, hour) == (rain_in(storms[at].rain, hour) != 0)
+    }
+  } by {
+    wet_hours_carry_over(storms[at], record, background, scale)
+  }
+}
