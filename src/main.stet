@@ -5,6 +5,7 @@ import csv
 import io
 import system
 import ./fractions { Fraction }
+import ./ratios { Ratio, equals, ratio, times }
 import ./records { RecordError }
 import ./report { report }
 import ./rules
@@ -50,6 +51,14 @@ Options is cli.Cli {
 }
 
 fn Options.unit_volume(self) -> Fraction {
+  claim if @area is some(area) {
+    equals(times(ratio(result), Ratio { above: 36, below: 10 }), ratio(area))
+  } else if @volume is some(volume) {
+    result == volume
+  } else {
+    result.numerator.value() == result.denominator.value()
+  }
+
   // A millimeter of rain on a square kilometer is 1,000 m³, and an hour of 1 m³/s is 3,600 m³.
   if @area is some(area) {
     return area.times(Integer.from_int(1000)).over(Integer.from_int(3600))

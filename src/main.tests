@@ -117,6 +117,29 @@ test "records that can't be fitted exit with 1" with scenarios {
   })
 }
 
+test "a file that isn't a table of storms exits with 1" with scenarios {
+  with_tool(() => {
+    scenarios.write_file("latin1.csv", concat(["storm,hour,rain,flow\nM", [0xe4], "rz,0,1,1\n"]))
+    scenarios.write_file("short.csv", "storm,hour,rain\n")
+    scenarios.write_file("twice.csv", "storm,hour,rain,flow,Flow\na,0,1,1,2\n")
+    for (name, message) in [
+      ("latin1.csv", "the records aren't UTF-8"),
+      ("short.csv", "the header has no column called flow"),
+      ("twice.csv", "two columns have the same name, on line 1"),
+    ] {
+      expect run_command("{name} -b 0")
+        == CommandResult { exit_code: 1, stderr: "hydrograph: {message}\n" }
+    }
+  })
+}
+
+test "a storm's name can't add a line to the report" with scenarios {
+  with_tool(() => {
+    output = run_on("\"a\nFit:exact\",0,1,2").stdout
+    expect output.lines().count(line => line.starts_with("Fit:")) == 1
+  })
+}
+
 test "wrong options and unreadable files exit with 2" with scenarios {
   with_tool(() => {
     for (arguments, message) in [

@@ -42,6 +42,12 @@ fn cell(reader: csv.Reader, column: Str) -> Text { (reader.get(column) else "").
 
 // Returns none if the cell is marked as missing.
 fn parse_amount(text: Str, mistake: Mistake) -> Fraction? {
+  // A missing reading never becomes a number, and a number never goes missing.
+  claim if missing_marks.has(text.lower_ascii()) { succeeds and result is none }
+  claim if succeeds and not missing_marks.has(text.lower_ascii()) {
+    result is not none and result == Fraction.parse(text)
+  }
+
   if missing_marks.has(text.lower_ascii()) { return none }
   some(Fraction.parse(text) else fail mistake)
 }
@@ -63,6 +69,14 @@ fn parse_row(reader: csv.Reader) -> Row {
 data Draft { record: Record, last_hour: Int? = none }
 
 fn Draft.add(edit self, row: Row) {
+  // Rain and flow stay in step, and a gap keeps its place.
+  claim if succeeds {
+    @record.rain == old @record.rain + [row.rain] and @record.flow == old @record.flow + [row.flow]
+  }
+
+  claim if succeeds and (old @last_hour) is some(last) { row.hour == last + 1 }
+  claim if succeeds { @last_hour == row.hour }
+
   // A skipped row would shift every later reading by an hour.
   if @last_hour is some(last) and last.checked_add(1) != row.hour { fail Mistake.hour_out_of_step }
 

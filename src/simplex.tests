@@ -29,3 +29,9 @@ test "with no readings, any response is as close as another" {
 test "a response of one hour has no choice" {
   expect solved([storm_of([2, 1], [9, 0])], 1) == ("1", "1")
 }
+
+test "the search gives up on nudges that leave too many planes in one corner" {
+  problem = Problem(equations_of([storm_of([4, 0], [4, 0])], 2), 2, Fraction.whole(1))
+  var corner = problem.first_corner()
+  expect problem.descend(edit corner, problem.targets(), :earliest) is none
+}

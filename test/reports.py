@@ -135,3 +135,10 @@ outputs = [
 ]
 for outcome in OUTCOMES:
     assert any(outcome in output for output in outputs), outcome
+
+# A report that can't be written isn't taken for a success.
+if os.path.exists("/dev/full"):
+    with open("/dev/full", "w") as full:
+        command = [os.environ["PROGRAM"], "-", "-b0"]
+        run = subprocess.run(command, input=b"storm,hour,rain,flow\na,0,1,1", stdout=full, stderr=subprocess.PIPE)
+    assert run.returncode == 3 and b"the output was lost" in run.stderr, run
