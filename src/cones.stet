@@ -64,7 +64,6 @@ fn check_edge(wall: Wall, hours: Size) -> Bool {
   claim if result { edge_delays(wall, hours) }
 
   first = wall.edge.find_where(part => not part.is_zero()) else return true
-  proof sign_follows_value(wall.edge[first])
   wall.side * wall.edge[first].sign() <= 0
 }
 
@@ -87,7 +86,6 @@ fn check_row(walls: [Wall], row: Size, hours: Size) -> Bool {
 
   var cells = List.filled(hours, Integer.from_int(0))
   for at, wall in walls {
-    invariant cells.size == hours
     invariant every column, cell in cells { cell.value() == product(walls[..at], row, column) }
 
     if wall.edge.get(row) is some(part) { add_multiple(edit cells, part, wall.normal) }

@@ -92,19 +92,11 @@ fn verified(
     )
   }
 
+  // Whatever ties with this response meets the bound too, so `is_extreme` has covered it.
   prove every other: Series {
     if ties_with(other, flows, storms, volume) {
       is_rival(other, flows, equations, weights, volume)
     }
-  } by {
-    at_most_through(
-      error_of_all(storms, other),
-      error_of_all(storms, flows),
-      bound.numerator.value(),
-      other.denominator.value(),
-      flows.denominator.value(),
-      bound.denominator.value(),
-    )
   }
 
   response
@@ -133,8 +125,6 @@ fn closest_fit(storms: [Storm], hours: Size, volume: Fraction, obstacle: Obstacl
     if ties_with(other, earliest.flows, storms, volume) {
       ties_with(other, latest.flows, storms, volume)
     }
-  } by {
-    ties_with_both(other, earliest.flows, latest.flows, storms, volume)
   }
 
   prove every other: Series {

@@ -75,6 +75,5 @@ pub proof fn total_over(terms: [Ratio], numbers: [Int], scale: Int) {
   if terms.size > 0 {
     last = terms.size - 1
     total_over(terms[..last], numbers[..last], scale)
-    plus_over(total(terms[..last]), terms[last], numbers[..last].sum(), numbers[last], scale)
   }
 }

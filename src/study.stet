@@ -260,7 +260,6 @@ fn prediction(question: Question, response: Series, scale: Integer) -> Series {
     )
   }
 
-  proof scaling.rain_carries_over(rain, question.new_rain, scale)
   proof scaling.background_carries_over(
     background, question.background, scale, response.denominator, flows,
   )

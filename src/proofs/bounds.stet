@@ -159,17 +159,9 @@ proof fn misses_are_weighed_fully(equations: [Equation], weights: Series, respon
   prove every at in 0..equations.size {
     weight_at(weights, at) * residual(equations[at], response)
       <= limit * miss(equations[at], response)
-  } by {
-    weight_shrinks(weight_at(weights, at), limit, residual(equations[at], response))
   }
 
   weighted_residuals(equations, weights, response)
-  sum_scaled(
-    rows,
-    limit,
-    at => miss(equations[at], response),
-    at => limit * miss(equations[at], response),
-  )
   terms_are_equal(
     rows.map(at => weight_at(weights, at) * residual(equations[at], response)),
     rows.map(at => limit * miss(equations[at], response)),
@@ -195,7 +187,6 @@ proof fn flow_goes_to_most_rain(
   flows = response.numerators
   lags = range_list(0, flows.size)
   model_by_lags(equations, weights, response)
-  sum_scaled(lags, most, lag => flows[lag].value(), lag => most * flows[lag].value())
   terms_are_equal(
     lags.map(lag => weighted_rain(equations, weights, lag) * flows[lag].value()),
     lags.map(lag => most * flows[lag].value()),

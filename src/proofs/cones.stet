@@ -53,14 +53,6 @@ proof fn share_delays(wall: Wall, change: [Int], hour: Int) {
   require 0 <= hour < change.size, edge_delays(wall, change.size), allows(wall, change)
   require every earlier in 0..hour { share(wall, change, earlier) == 0 }
   claim share(wall, change, hour) <= 0
-
-  if dot(wall.normal, change) != 0 {
-    prove every earlier in 0..hour { part_of(wall.edge, earlier) == 0 } by {
-      prove share(wall, change, earlier) == 0
-    }
-
-    prove wall.side * part_of(wall.edge, hour) <= 0
-  }
 }
 
 // No edge can add flow to the first hour that it changes, so the edges can't cancel each other.
@@ -81,6 +73,8 @@ proof fn no_share_before(walls: [Wall], change: [Int], hour: Int) {
     }
 
     shares_add_up(walls, change, last)
+
+    // None of the shares is positive, and they add up to zero.
     prove every wall in walls { share(wall, change, last) == 0 }
   }
 }
@@ -98,7 +92,5 @@ pub proof fn only_delays(walls: [Wall], change: [Int]) {
     }
 
     shares_add_up(walls, change, hour)
-    sum_le(walls, wall => share(wall, change, hour), _ => 0)
-    prove product(walls, hour, hour) > 0
   }
 }

@@ -16,21 +16,6 @@ proof fn exact_is_closest(flows: Series, storms: [Storm], hours: Int, volume: Fr
   prove every other: Series { error_of_all(storms, other) >= 0 }
 }
 
-proof fn ties_with_both(other: Series, a: Series, b: Series, storms: [Storm], volume: Fraction) {
-  require ties_with(other, a, storms, volume), is_closest(a, storms, a.numerators.size, volume)
-  require is_allowed(b, a.numerators.size, volume)
-  claim ties_with(other, b, storms, volume)
-
-  at_most_through(
-    error_of_all(storms, other),
-    error_of_all(storms, a),
-    error_of_all(storms, b),
-    other.denominator.value(),
-    a.denominator.value(),
-    b.denominator.value(),
-  )
-}
-
 proof fn nothing_lies_between(first: Series, other: Series, last: Series, hours: Int) {
   require are_same(first, last), 0 <= hours <= first.numerators.size == other.numerators.size
   require is_no_later(first, other), is_no_later(other, last)

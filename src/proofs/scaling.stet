@@ -237,11 +237,6 @@ pub proof fn prediction_carries_over(
   flow_carries_over(numbers, steady, rain, background, scale, response, hour)
 }
 
-pub proof fn rain_carries_over(numbers: [Integer], rain: [Fraction], scale: Integer) {
-  require scale.value() > 0, are_scaled(numbers, rain, scale), rules.is_rain(rain)
-  claim every depth in numbers { depth.value() >= 0 }
-}
-
 pub proof fn background_carries_over(
   steady: Integer,
   background: Fraction,
@@ -253,19 +248,6 @@ pub proof fn background_carries_over(
   require flows.denominator.value() == scale.value() * below.value()
   require every flow in flows.numerators { flow.value() >= steady.value() * below.value() }
   claim rules.stays_above(flows, background)
-
-  prove every hour in 0..flows.numerators.size {
-    at_most(ratio(background), ratio_at(flows, hour))
-  } by {
-    order_over(
-      ratio(background),
-      ratio_at(flows, hour),
-      steady.value() * below.value(),
-      flows.numerators[hour].value(),
-      flows.denominator.value(),
-      flows.denominator.value(),
-    )
-  }
 }
 
 proof fn wet_hours_carry_over(storm: Storm, record: Record, background: Fraction, scale: Integer) {

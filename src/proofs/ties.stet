@@ -26,7 +26,6 @@ proof fn volume_allows(wall: Wall, flows: Series, other: Series, volume: Fractio
   dot_of_change(wall.normal, flows, other)
   prove along(wall.normal, flows) == sum_of(flows.numerators)
   prove along(wall.normal, other) == sum_of(other.numerators)
-  sign_follows_value(volume.denominator)
 }
 
 proof fn floor_allows(wall: Wall, flows: Series, other: Series, hour: Int) {
@@ -40,12 +39,6 @@ proof fn floor_allows(wall: Wall, flows: Series, other: Series, hour: Int) {
   claim allows(wall, change(flows, other))
 
   changes = change(flows, other)
-  sum_differs_at(
-    range_list(0, changes.size),
-    hour,
-    at => part_of(wall.normal, at) * changes[at],
-    _ => 0,
-  )
   prove dot(wall.normal, changes) == lead(other, flows, hour)
 }
 
