@@ -18,6 +18,8 @@
 5. No other response of that length and volume has less total absolute error.
 6. The leftover errors and the prediction follow from the response, and the predicted flow never
    drops below the background flow.
+7. A report without the note on ties has the only closest response. One with it shows the earliest
+   and the latest.
 
 ## Other rules
 - Hour 0 of the response is the hour in which the rain falls. No rain falls before a storm's first row.
@@ -30,7 +32,9 @@
   no reading depends on any rain.
 - The prediction uses `--background`, even if storms have their own. A storm's own may be on any of
   its rows, but can't change.
-- Columns may be in any order and case, and unknown ones are ignored. Storms' rows may be mixed.
+- Columns may be in any order and case, and unknown ones are ignored, but no two may share a name.
+  Storms' rows may be mixed.
+- A control character in a storm's name, such as a line break, is printed as �.
 - An exponent has to be between -999 and 999. Decimals are rounded half to even.
 - The report has a note for a tie, for hours of the response that no reading covers, and for runoff
   that's over twice or under half of the model's.

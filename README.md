@@ -66,20 +66,42 @@ Division is instant. On four cores, fitting storms that disagree took under a se
 of 48 hours, 4 seconds for 72 hours, 15 for 120 and 90 for 240.
 
 ## What's proved and what's tested
-**Proved,** of the fit in exact fractions, before it's printed:
-- A fit is called exact if, and only if, it reproduces every reading.
-- A storm's error is the sum of the distances from its readings to the modeled flow. A missing
-  reading adds nothing to it, or to the error that's minimized.
-- A prediction is the background plus the response to each hour's rain. It's never below the
-  background, as long as no rain is negative. Refusing negative rain is only tested.
+The proofs start from the records as they were read, and end at the exact fractions that the report
+is given, all in your own units. They're the claims of `study` in [src/study.stet](src/study.stet),
+in terms that [src/rules.stet](src/rules.stet) defines. They cover the runs that end without a panic.
+
+**Proved:**
+- A fit is called exact if, and only if, it reproduces every reading, and just then the total error
+  is zero.
+- A storm's leftover error is the sum of the distances from its readings to the flow that its rain,
+  its background and the response give. The total is the sum of those errors, and the counts of
+  readings and missing ones are right.
+- A missing reading adds nothing to any error, including the one that's minimized.
+- A prediction is the background plus the response to each hour's rain, until all of it has run off.
+  It's never below the background. The same goes for the latest response's, in a tie.
+- Records aren't refused for having nothing to fit, or for `--hours`, if some reading was taken in an
+  hour with rain and some record is long enough. The response is as long as `--hours` says.
+- Three steps on the way in: no number that's read is negative, a cell that's marked as missing never
+  becomes a number, and the volume from `--area` is the area divided by 3.6.
 
 **Checked on every run,** by checks that are proved to let no wrong answer through:
 - The response is never negative, and carries exactly the given volume.
 - No other such response of that length has less total error.
+- If no tie is found, every other such response has more error.
+- If a tie is found, its two responses differ and have the same error. No response with that error
+  is earlier than the first, or later than the second.
+- Scaling the records to whole numbers loses nothing.
 
-If the search ever failed those checks, the program would panic and print no response.
+If one of those checks failed, the program would panic and print no response.
 
-**Only tested:** that the search ends and passes the checks; that division finds the quotient; finding
-and breaking ties; reading the records and options; the volume from `--area`; the default length;
-putting errors and predictions back in your units; and the report with its notes. The tests include
-a model that tries every corner, and an audit of the built program's reports in Python.
+**Only tested:**
+- that the search ends and passes the checks, and that division finds the quotient when there is one
+- the rest of reading the records and options, such as the value of a number and which storm a row
+  belongs to
+- the default length, and the refusals in other cases
+- the report: that it shows the fractions it's given, how it rounds them, its notes and its reason
+  why division didn't work
+
+[test/model.py](test/model.py) is a plain version of the command in Python, with a search of its own.
+The built program has to give its whole report on 1,024 cases that mix the options and kinds of
+record, and its ties for responses of up to 12 hours. Responses of 72 hours are audited without it.
