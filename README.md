@@ -81,8 +81,9 @@ in terms that [src/rules.stet](src/rules.stet) defines. They cover the runs that
   It's never below the background. The same goes for the latest response's, in a tie.
 - Records aren't refused for having nothing to fit, or for `--hours`, if some reading was taken in an
   hour with rain and some record is long enough. The response is as long as `--hours` says.
-- Three steps on the way in: no number that's read is negative, a cell that's marked as missing never
-  becomes a number, and the volume from `--area` is the area divided by 3.6.
+- Single steps on the way in: reading an amount never gives a negative one, reading a cell gives no
+  number if it's marked as missing, adding a row keeps its rain and flow in step, and the volume from
+  `--area` is the area divided by 3.6.
 
 **Checked on every run,** by checks that are proved to let no wrong answer through:
 - The response is never negative, and carries exactly the given volume.
@@ -96,8 +97,8 @@ If one of those checks failed, the program would panic and print no response.
 
 **Only tested:**
 - that the search ends and passes the checks, and that division finds the quotient when there is one
-- the rest of reading the records and options, such as the value of a number and which storm a row
-  belongs to
+- the rest of reading the records and options: how those steps are put together, the value of a
+  number, and which storm a row belongs to
 - the default length, and the refusals in other cases
 - the report: that it shows the fractions it's given, how it rounds them, its notes and its reason
   why division didn't work
