@@ -1,5 +1,5 @@
 #!/usr/bin/env python3
-"""Checks that the built program is about as quick on records that tie as on ones that don't.
+"""Checks that options which don't suit the records don't make the built program much slower.
 
 It compares two runs' processor time, so the machine's speed doesn't matter.
 """
@@ -30,16 +30,22 @@ def make_records(rng, storm_count, wet_hours, noise):
     return "\n".join(lines)
 
 
-def timed(records, volume=VOLUME):
+def timed(records, volume=VOLUME, background=BACKGROUND):
     """Returns the seconds of processor time that a run took, and whether it found a tie."""
-    command = [os.environ["PROGRAM"], "-", f"--background={BACKGROUND}", f"--volume={volume}"]
+    command = [os.environ["PROGRAM"], "-", f"--background={background}", f"--volume={volume}"]
     before = resource.getrusage(resource.RUSAGE_CHILDREN).ru_utime
     report = subprocess.check_output(command, input=records, text=True)
     return resource.getrusage(resource.RUSAGE_CHILDREN).ru_utime - before, "equally well" in report
 
 
-# If half of the rain soaks in, the model is above nearly every reading, and many responses tie.
-records = make_records(random.Random(0), storm_count=10, wet_hours=12, noise=0.02)
-usual, _ = timed(records)
-seconds, is_tie = timed(records, volume=2 * VOLUME)
-assert is_tie and seconds <= MAX_SLOWDOWN * usual, f"{seconds:.1f} s, against {usual:.1f} s"
+# A wrong volume or background puts the model on one side of most readings, where many responses tie.
+tie_count = 0
+for seed, (storm_count, wet_hours, noise) in enumerate([(10, 12, 0.02), (6, 24, 0), (12, 4, 0.1)]):
+    records = make_records(random.Random(seed), storm_count, wet_hours, noise)
+    usual, _ = timed(records)
+    for volume, background in [(20, 5), (11, 5), (9, 5), (1, 5), (10, 0), (10, 8)]:
+        seconds, is_tie = timed(records, volume, background)
+        assert seconds <= MAX_SLOWDOWN * usual, f"{seed, volume, background}: {seconds:.1f} s, against {usual:.1f} s"
+        tie_count += is_tie
+
+assert tie_count >= 9, "at least half of the cases have to tie"
