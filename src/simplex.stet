@@ -96,17 +96,35 @@ fn Problem.gains(self, corner: Corner, gaps: [Integer]) -> List<Integer> {
   corner.edges.map(edge => downhill.dot(edge.direction))
 }
 
+// The first hour whose flow the move changes, which is the one that decides a tiebreak.
+fn Move.first_change(self) -> Size {
+  @direction.find_where(part => not part.is_zero()) else panic("an edge leads somewhere")
+}
+
 fn Move.improves(self, tiebreak: Tiebreak) -> Bool {
   if not @slope.is_zero() { return @slope.sign() < 0 }
-  change = @direction.first_where(part => not part.is_zero()) else panic("an edge leads somewhere")
-  (change.sign() > 0) == (tiebreak is :earliest)
+  (@direction[@first_change()].sign() > 0) == (tiebreak is :earliest)
 }
 
+// A move improves on the error, or else on one hour's flow. Lower ranks matter more.
+fn Move.rank(self) -> Int {
+  if @slope.is_zero() { 1 + @first_change() } else { 0 }
+}
+
+// How fast the move changes what it improves on.
 fn Move.steepness(self) -> Fraction {
-  Fraction { numerator: @slope.neg(), denominator: sum(@direction.map(part => part.abs())) }
+  change = if @slope.is_zero() { @direction[@first_change()] } else { @slope }
+  Fraction { numerator: change.abs(), denominator: sum(@direction.map(part => part.abs())) }
 }
 
-// Returns the steepest move that improves on the corner, or none if the corner is the best.
+// Settling the hours in order keeps a tiebreak short, since a change in one hour undoes what was
+// gained in later ones.
+fn Move.beats(self, other: Move) -> Bool {
+  if @rank() != other.rank() { return @rank() < other.rank() }
+  @steepness().compare(other.steepness()) > 0
+}
+
+// Returns the move that improves most on the corner, or none if the corner is the best.
 fn Problem.best_move(self, corner: Corner, gaps: [Integer], tiebreak: Tiebreak) -> Move? {
   var best: Move? = none
   for at, gain in @gains(corner, gaps) {
@@ -127,7 +145,7 @@ fn Problem.best_move(self, corner: Corner, gaps: [Integer], tiebreak: Tiebreak) 
     }
 
     if not move.improves(tiebreak) { continue }
-    if best is some(other) and other.steepness().compare(move.steepness()) >= 0 { continue }
+    if best is some(other) and not move.beats(other) { continue }
     best = move
   }
 
