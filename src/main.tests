@@ -91,6 +91,14 @@ test "a wrong volume is explained, and the right one divides exactly" with scena
   })
 }
 
+test "when it never stops raining, the report points to the response's length" with scenarios {
+  with_tool(() => {
+    rows = "a,0,10,1 a,1,10,5 a,2,10,8 a,3,10,10 a,4,10,10"
+    expect run_on(rows).stdout.contains("--hours")
+    expect run_on(rows, "-b 0 --hours 4").stdout.starts_with("Fit: exact, by polynomial division.")
+  })
+}
+
 test "a negative quotient is explained and not printed" with scenarios {
   with_tool(() => {
     output = run_on("a,0,1,7 a,1,0,4", "-b 5").stdout

@@ -39,6 +39,17 @@ test "the response is as long as the longest quotient, unless a length is given"
   expect studied(rows, Question { ..plain(), hours: 4 }) fails Refusal.too_long(3)
 }
 
+test "drizzle in a record's last hour doesn't cut the response short" {
+  findings = studied("a,0,10,1 a,1,0,4 a,2,0,3 a,3,0,2 a,4,0.1,0.01", plain())
+  expect written(findings.fit.response.flows) == "1/10 2/5 3/10 1/5"
+  expect findings.fit.is_exact
+}
+
+test "records aren't refused because the readings during rain are missing" {
+  findings = studied("a,0,10, a,1,0,5 a,2,0,3 a,3,1,", plain())
+  expect written(findings.fit.response.flows) == "1/5 1/2 3/10"
+}
+
 test "a missing last reading doesn't cut the response short" {
   findings = studied("a,0,10,2 a,1,0,5 a,2,0,", plain())
   expect written(findings.fit.response.flows) == "1/5 1/2 3/10"
