@@ -99,6 +99,27 @@ test "when it never stops raining, the report points to the response's length" w
   })
 }
 
+type Amount = Int where 0 <= it <= 3
+
+test "readings that come from one response are fitted exactly, or the report points to --hours" (
+  response: [Amount; 3],
+  later_rain: [Amount; 5],
+) with scenarios {
+  flows = [1] + response.map(flow => Int(flow))
+  rain = [1] + later_rain.map(depth => Int(depth))
+  var rows = List<Text>()
+  for hour, depth in rain {
+    var reading = 0
+    for lag, flow in flows { reading += flow * (rain.get(hour - lag) else 0) }
+    rows.push("a,{hour},{depth},{reading}")
+  }
+
+  with_tool(() => {
+    output = run_on(rows.join(" "), "-b 0 --volume {flows.sum()}").stdout
+    expect output.starts_with("Fit: exact") or output.contains("--hours")
+  })
+}
+
 test "a negative quotient is explained and not printed" with scenarios {
   with_tool(() => {
     output = run_on("a,0,1,7 a,1,0,4", "-b 5").stdout

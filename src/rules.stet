@@ -111,6 +111,22 @@ pub spec fn can_be_fitted(records: [Record], hours: Int) -> Bool {
     }
 }
 
+// Some rain fell in the last `hours` hours, counting this one.
+pub spec fn follows_rain(record: Record, hour: Int, hours: Int) -> Bool {
+  any lag in 0..hours { is_wet(record, hour - lag) }
+}
+
+pub spec fn is_read_after_rain(record: Record) -> Bool {
+  any hour, flow in record.flow { flow is not none and follows_rain(record, hour, hour + 1) }
+}
+
+// From the first rain on, a response of that length can put runoff in every hour of the record.
+pub spec fn is_covered(record: Record, hours: Int) -> Bool {
+  every hour in 0..record.flow.size {
+    if follows_rain(record, hour, hour + 1) { follows_rain(record, hour, hours) }
+  }
+}
+
 // A gap in a record never counts against a response: without a reading, a storm has no error.
 pub proof fn gaps_add_no_error(record: Record, background: Fraction, response: Series) {
   require every flow in record.flow { flow is none }

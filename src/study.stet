@@ -149,6 +149,18 @@ pub fn study(records: [Record], question: Question) -> Findings {
     result.fit.response.flows.numerators.size == asked
   }
 
+  // Unless a length was asked for, the response never ends while a record is still showing it, and
+  // any reading after rain is something to fit.
+  claim if succeeds and question.hours is none {
+    every record in records {
+      rules.is_covered(record, result.fit.response.flows.numerators.size)
+    }
+  }
+
+  claim if question.hours is none and any record in records { rules.is_read_after_rain(record) } {
+    succeeds
+  }
+
   // "Exact" means that every reading is reproduced.
   claim if succeeds {
     result.fit.is_exact == every record in records {
