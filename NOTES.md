@@ -4,8 +4,10 @@
 - **What is the volume of one unit of rain?** SPEC.md gives no units and no area. It's 1 unless the
   user gives `--volume` or `--area`, so by default rain and flow share a unit. It's never guessed
   from the readings, and all of the rain runs off, so users have to take out losses first.
-- **How long is the response?** Unless `--hours` says, it's as long as polynomial division makes it:
-  from a storm's last rain to the end of its record, in the storm where that's longest.
+- **How long is the response?** Unless `--hours` says, it's the longest stretch in any record from an
+  hour of rain through the dry hours after it. That's too short if no record has a dry spell in which
+  the river settles, and only one hour if it never stops raining. The report then only hints at
+  `--hours`. The alternative is to require `--hours`.
 - **Can rain be missing too?** "Missing readings" is taken to mean flow. Missing rain is refused.
 - **Which response wins a tie?** The one with the most flow in hour 0, then in hour 1, and so on.
   The report says that there was a tie.
@@ -20,6 +22,7 @@
    drops below the background flow.
 7. A report without the note on ties has the only closest response. One with it shows the earliest
    and the latest.
+8. Without `--hours`, the response is long enough to put runoff in every hour that follows rain.
 
 ## Other rules
 - Hour 0 of the response is the hour in which the rain falls. No rain falls before a storm's first row.

@@ -11,7 +11,7 @@ fractions.
 prints
 
     Fit: approximate, by least total absolute error.
-    Division didn't work: it leaves a remainder, so the readings disagree.
+    Division didn't work: it leaves a remainder, so the readings disagree or the response is too short (see --hours).
 
     Response to one unit of rain (volume 10.0000)
     hour    flow
@@ -53,11 +53,12 @@ Give a CSV file, or `-` for standard input, with a row for every hour of every s
 | `-b`, `--background FLOW` | the river's steady flow when there's no rain (required) |
 | `--area KM2` | the volume of one unit of rain, from the area, for rain in mm and flow in m³/s |
 | `--volume SUM` | that volume in any units, as the sum of the response's flows; 1 without either option |
-| `--hours N` | the response's length; by default, the longest stretch from a storm's last rain to its last row |
+| `--hours N` | the response's length; by default, the longest stretch from an hour of rain through the dry hours after it |
 | `-p`, `--predict RAIN` | hourly rain to predict the flow for |
 | `--fractions` | exact fractions, in place of four decimal places with `~` on what's rounded |
 
-Give `--hours` if the records end before the river has settled, or long after.
+Give `--hours` if the river never settles before more rain falls or the record ends, or if the records
+have dry spells that are much longer than the response.
 
 The exit code is 0 for a fit, exact or not, 1 for records that can't be used, 2 for a wrong option
 or an unreadable file, and 3 if the output was lost.
@@ -81,6 +82,8 @@ in terms that [src/rules.stet](src/rules.stet) defines. They cover the runs that
   It's never below the background. The same goes for the latest response's, in a tie.
 - Records aren't refused for having nothing to fit, or for `--hours`, if some reading was taken in an
   hour with rain and some record is long enough. The response is as long as `--hours` says.
+- Without `--hours`, one reading during or after rain is enough not to be refused, and the response
+  lasts through every dry spell that follows rain.
 - Single steps on the way in: reading an amount never gives a negative one, reading a cell gives no
   number if it's marked as missing, adding a row keeps its rain and flow in step, and the volume from
   `--area` is the area divided by 3.6.
@@ -99,7 +102,7 @@ If one of those checks failed, the program would panic and print no response.
 - that the search ends and passes the checks, and that division finds the quotient when there is one
 - the rest of reading the records and options: how those steps are put together, the value of a
   number, and which storm a row belongs to
-- the default length, and the refusals in other cases
+- that the default length is no longer than it has to be, and the refusals in other cases
 - the report: that it shows the fractions it's given, how it rounds them, its notes and its reason
   why division didn't work
 

@@ -15,7 +15,7 @@ fn run_on(rows: Str, options: Str = "-b 0") -> CommandResult {
 test "the README's example" with scenarios {
   expected = """
     Fit: approximate, by least total absolute error.
-    Division didn't work: it leaves a remainder, so the readings disagree.
+    Division didn't work: it leaves a remainder, so the readings disagree or the response is too short (see --hours).
 
     Response to one unit of rain (volume 10.0000)
     hour    flow

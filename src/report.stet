@@ -20,7 +20,8 @@ fn Notation.show(self, number: Fraction) -> Text {
 fn explanation(obstacle: Obstacle) -> Text {
   match obstacle {
     :too_few_readings => "no storm has enough readings in a row from its first rain"
-    :remainder => "it leaves a remainder, so the readings disagree"
+    :remainder =>
+      "it leaves a remainder, so the readings disagree or the response is too short (see --hours)"
     :flawed(:negative_flow) => "the quotient has a negative flow"
     :flawed(:wrong_volume(carried)) => "the quotient has the wrong volume, {carried.exact_text()}"
   }

@@ -113,7 +113,7 @@ pub spec fn can_be_fitted(records: [Record], hours: Int) -> Bool {
 
 // Some rain fell in the last `hours` hours, counting this one.
 pub spec fn follows_rain(record: Record, hour: Int, hours: Int) -> Bool {
-  any lag in 0..hours { is_wet(record, hour - lag) }
+  any start in 0..=hour { is_wet(record, start) and hour - start < hours }
 }
 
 pub spec fn is_read_after_rain(record: Record) -> Bool {

@@ -11,7 +11,8 @@ import ./responses { is_allowed }
 import ./rules
 import ./series { Series }
 import ./storms {
-  Storm, error_of_all, hour_error, is_read_in_rain, rain_in, reproduces, runoff_of, storm_error,
+  Storm, error_of_all, hour_error, follows_rain, is_covered, is_read_after_rain, rain_in,
+  reproduces, runoff_of, storm_error,
 }
 
 part proofs/scaling

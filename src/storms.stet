@@ -13,15 +13,48 @@ pub data Storm { background: Integer, rain: List<Integer>, flow: List<Integer?> 
 
 pub fn Storm.first_rain(self) -> Size? { @rain.find_where(depth => not depth.is_zero()) }
 
-pub fn Storm.last_rain(self) -> Size? { @rain.find_last_where(depth => not depth.is_zero()) }
+// Returns the longest stretch from an hour of rain through the dry hours after it, or 0 without
+// rain.
+pub fn Storm.longest_recession(self) -> Size {
+  claim is_covered(self, result)
+
+  var longest = 0, last_rain: Size? = none
+  for hour, depth in @rain {
+    invariant if last_rain is some(start) {
+      start < hour and rain_in(@rain, start) != 0
+    } else {
+      every earlier in 0..hour { rain_in(@rain, earlier) == 0 }
+    }
+
+    invariant every earlier in 0..hour {
+      if follows_rain(self, earlier, earlier + 1) { follows_rain(self, earlier, longest) }
+    }
+
+    if not depth.is_zero() { last_rain = hour }
+    if last_rain is some(start) { longest = max(longest, hour - start + 1) }
+  }
+
+  longest
+}
 
 // No rain falls outside the record.
 pub spec fn rain_in(rain: [Integer], hour: Int) -> Int {
   if 0 <= hour < rain.size { rain[hour].value() } else { 0 }
 }
 
-pub spec fn is_read_in_rain(storm: Storm) -> Bool {
-  any hour, flow in storm.flow { flow is not none and rain_in(storm.rain, hour) != 0 }
+// Some rain fell in the last `hours` hours, counting this one.
+pub spec fn follows_rain(storm: Storm, hour: Int, hours: Int) -> Bool {
+  any start in 0..=hour { rain_in(storm.rain, start) != 0 and hour - start < hours }
+}
+
+pub spec fn is_read_after_rain(storm: Storm, hours: Int) -> Bool {
+  any hour, flow in storm.flow { flow is not none and follows_rain(storm, hour, hours) }
+}
+
+pub spec fn is_covered(storm: Storm, hours: Int) -> Bool {
+  every hour in 0..storm.flow.size {
+    if follows_rain(storm, hour, hour + 1) { follows_rain(storm, hour, hours) }
+  }
 }
 
 // The flow that the rain adds in one hour. Like the errors below, it's multiplied by the response's

@@ -8,7 +8,9 @@ import ./responses { carries, is_nonnegative }
 import ./rules
 import ./scaling { amounts_in, common_scale, is_scaled_storm, scaled, scaled_storms }
 import ./series { Series }
-import ./storms { Storm, is_read_in_rain, predict, runoff, total_error }
+import ./storms { Storm, is_covered, is_read_after_rain, predict, rain_in, runoff, total_error }
+
+part proofs/study
 
 pub type Hours = Int where it >= 1
 
@@ -51,24 +53,28 @@ pub fn Refusal.message(self) -> Text {
   }
 }
 
-// Returns the length that was asked for, or else that of the longest quotient of flow by rain.
+// Returns the length that was asked for, or else that of the longest recession in any storm.
 fn response_hours(storms: [Storm], asked: Hours?) -> Hours {
   claim if succeeds and asked is some(hours) { result == hours }
+  claim if succeeds and asked is none {
+    every storm in storms { is_covered(storm, result) }
+  }
+
   claim if any storm in storms {
     storm.first_rain() is some(first) and first + (asked else 1) <= storm.flow.size
   } {
     succeeds
   }
 
-  var longest_record = 0, longest_quotient = 0
+  var longest_record = 0, longest_recession = 0
   for storm in storms {
-    (some(first), some(last)) = (storm.first_rain(), storm.last_rain()) else continue
+    first = storm.first_rain() else continue
     longest_record = max(longest_record, storm.flow.size - first)
-    longest_quotient = max(longest_quotient, storm.flow.size - last)
+    longest_recession = max(longest_recession, storm.longest_recession())
   }
 
   if longest_record == 0 { fail Refusal.nothing_to_fit }
-  hours = asked else return longest_quotient
+  hours = asked else return longest_recession
   if hours > longest_record { fail Refusal.too_long(longest_record) }
   hours
 }
@@ -80,7 +86,15 @@ fn has_reading_after_rain(storm: Storm, lag: Int) -> Bool {
 }
 
 fn unseen_in(storms: [Storm], hours: Hours) -> List<Int> {
-  claim if any storm in storms { is_read_in_rain(storm) } { result.size < hours }
+  claim if any storm in storms { is_read_after_rain(storm, hours) } { result.size < hours }
+
+  prove every storm in storms {
+    if is_read_after_rain(storm, hours) {
+      any lag in 0..hours { has_reading_after_rain(storm, lag) }
+    }
+  } by {
+    reading_has_lag(storm, hours)
+  }
 
   List
     .filled_by(hours, lag => Int(lag))
@@ -226,6 +240,7 @@ pub fn study(records: [Record], question: Question) -> Findings {
     question.hours else 1,
   )
   hours = response_hours(storms, question.hours)
+  proof scaling.cover_carries_over(storms, records, question.background, scale, hours)
   unseen_hours = unseen_in(storms, hours)
   if unseen_hours.size == hours { fail Refusal.nothing_to_fit }
 

@@ -32,7 +32,7 @@ test "a storm's own background replaces the river's, for that storm alone" {
   expect findings.predictions.map(written) == ["7 7"]
 }
 
-test "the response is as long as the longest quotient, unless a length is given" {
+test "the response is as long as the longest recession, unless a length is given" {
   rows = "a,0,2,1 a,1,2,2 a,2,0,1 b,0,0,0 b,1,2,1 dry,0,0,0 dry,1,0,0 dry,2,0,0 dry,3,0,0"
   expect written(studied(rows, plain()).fit.response.flows) == "1/2 1/2"
   expect written(studied(rows, Question { ..plain(), hours: 3 }).fit.response.flows) == "1/2 1/2 0"

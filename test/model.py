@@ -95,7 +95,7 @@ def obstacle(storms, hours, volume):
             quotient.append((reading - storm.background - explained) / storm.rain[start])
 
         if error(storms, quotient):
-            return "it leaves a remainder, so the readings disagree"
+            return "it leaves a remainder, so the readings disagree or the response is too short (see --hours)"
         if min(quotient) < 0:
             return "the quotient has a negative flow"
         return None if sum(quotient) == volume else f"the quotient has the wrong volume, {sum(quotient)}"
@@ -121,7 +121,8 @@ def response_hours(storms, asked):
         if asked and asked > longest:
             raise Refusal(f"--hours can't be more than {longest}, since no record runs longer from its first rain")
 
-        hours = asked or max(map(min, spans))
+        # Each hour of rain shows the response until the next one, or until the record ends.
+        hours = asked or max(a - b for span in spans for a, b in zip(span, span[1:] + [0]))
         if any(any(rain) for rain, _ in equations(storms, hours)):
             return hours
 

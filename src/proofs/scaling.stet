@@ -266,8 +266,38 @@ pub proof fn readings_carry_over(
 ) {
   require are_scaled_storms(storms, records, background, scale)
   claim if rules.can_be_fitted(records, hours) {
-    (any storm in storms { is_read_in_rain(storm) }) and any storm in storms {
+    (any storm in storms { is_read_after_rain(storm, 1) }) and any storm in storms {
       storm.first_rain() is some(first) and first + hours <= storm.flow.size
+    }
+  }
+
+  claim if any record in records { rules.is_read_after_rain(record) } {
+    any storm in storms {
+      storm.first_rain() is some(first) and first < storm.flow.size
+    }
+  }
+
+  prove every at, record in records {
+    every hour in 0..record.flow.size {
+      rules.is_wet(record, hour) == (rain_in(storms[at].rain, hour) != 0)
+    }
+  } by {
+    wet_hours_carry_over(storms[at], record, background, scale)
+  }
+}
+
+pub proof fn cover_carries_over(
+  storms: [Storm],
+  records: [Record],
+  background: Fraction,
+  scale: Integer,
+  hours: Int,
+) {
+  require are_scaled_storms(storms, records, background, scale)
+  claim if every storm in storms { is_covered(storm, hours) } {
+    every at, record in records {
+      rules.is_covered(record, hours)
+        and if rules.is_read_after_rain(record) { is_read_after_rain(storms[at], hours) }
     }
   }
 
