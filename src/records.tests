@@ -13,6 +13,20 @@ test "rows are gathered by storm, whatever the order and case of the columns" {
   expect listed(records[0].flow) == "3/2 0"
 }
 
+test "spaces of any kind around a cell are ignored" {
+  space = each(" ", "\t", "\u{a0}", "\u{202f}", "\u{3000}")
+  records =
+    parse("storm,hour,rain,flow,background{space}\na,0,1,3,2\n{space},,,,\na{space},1,0,{space},\n")
+  expect records.map(record => record.name) == ["a"]
+  expect listed(records[0].flow) == "3 missing"
+  expect listed([records[0].background]) == "2"
+}
+
+test "a no-break space doesn't split a storm or hide its background" {
+  records = parse("storm,hour,rain,flow,background\u{a0}\na,0,1,3,2\na\u{a0},1,0,3,2\n")
+  expect records.map(record => (record.flow.size, record.background is not none)) == [(2, true)]
+}
+
 test "a missing reading isn't read as zero" {
   mark = each("", " ", "?", "-", "NA", "n/a", "NaN")
   expect listed(parse("{header}a,0,1,{mark}\na,1,0,0\n")[0].flow) == "missing 0"
