@@ -4,6 +4,7 @@ import cli
 import csv
 import io
 import system
+import unicode
 import ./fractions { Fraction }
 import ./ratios { Ratio, equals, ratio, times }
 import ./records { RecordError }
@@ -25,7 +26,7 @@ RainPattern is FromText {
 
   fn read(text: Str) -> RainPattern? {
     var depths = List<Fraction>()
-    for depth in text.split(',') { depths.push(try Fraction.parse(depth.trim())) }
+    for depth in text.split(',') { depths.push(try Fraction.parse(unicode.trim(depth))) }
     RainPattern { depths }
   }
 }

@@ -1,5 +1,6 @@
 // Reads the storms' records from CSV, with one row for each hour of each storm.
 import csv
+import unicode
 import ./fractions { Fraction }
 
 const required_columns: List<Text> = ["storm", "hour", "rain", "flow"]
@@ -38,7 +39,7 @@ pub fn RecordError.message(self) -> Text {
 data Row { storm: Text, hour: Int, rain: Fraction, flow: Fraction?, background: Fraction? }
 
 // A column that the file doesn't have is blank.
-fn cell(reader: csv.Reader, column: Str) -> Text { (reader.get(column) else "").trim() }
+fn cell(reader: csv.Reader, column: Str) -> Text { unicode.trim(reader.get(column) else "") }
 
 // Returns none if the cell is marked as missing.
 fn parse_amount(text: Str, mistake: Mistake) -> Fraction? {
@@ -96,7 +97,7 @@ fn Draft.add(edit self, row: Row) {
 // Returns the storms in the order that they first appear.
 pub fn parse(text: Str) -> List<Record> {
   var reader = csv.named_reader(text, ',')
-  reader.rename_columns(name => name.trim().lower_ascii())
+  reader.rename_columns(name => unicode.trim(name).lower_ascii())
   for column in required_columns {
     if not reader.names.has(column) { fail RecordError.no_column(column) }
   }
