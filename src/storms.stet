@@ -26,10 +26,6 @@ pub fn Storm.longest_recession(self) -> Size {
       every earlier in 0..hour { rain_in(@rain, earlier) == 0 }
     }
 
-    invariant every earlier in 0..hour {
-      if follows_rain(self, earlier, earlier + 1) { follows_rain(self, earlier, longest) }
-    }
-
     if not depth.is_zero() { last_rain = hour }
     if last_rain is some(start) { longest = max(longest, hour - start + 1) }
   }

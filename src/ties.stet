@@ -108,7 +108,6 @@ fn wall_at(
         edge: exit.direction,
       }
 
-      proof sign_follows_value(weight)
       prove every other: Series {
         if is_rival(other, flows, equations, weights, volume) { allows(wall, change(flows, other)) }
       } by {

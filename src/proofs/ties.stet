@@ -37,9 +37,6 @@ proof fn floor_allows(wall: Wall, flows: Series, other: Series, hour: Int) {
   require flows.numerators[hour].value() == 0, other.numerators[hour].value() >= 0
   require wall.side == 1 or other.numerators[hour].value() == 0
   claim allows(wall, change(flows, other))
-
-  changes = change(flows, other)
-  prove dot(wall.normal, changes) == lead(other, flows, hour)
 }
 
 proof fn reading_allows(
