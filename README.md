@@ -47,6 +47,9 @@ Give a CSV file, or `-` for standard input, with a row for every hour of every s
 | `flow` | the river's flow, background included; blank or `NA` if the reading is missing |
 | `background` | optional: this storm's own background flow |
 
+Each name is a record of its own, with no runoff from any other. So if rain falls while an earlier
+storm is still running off, give both storms one name, and the fit will separate them.
+
 ## Options
 | Option | Gives |
 |-|-|
@@ -63,8 +66,12 @@ have dry spells that are much longer than the response.
 The exit code is 0 for a fit, exact or not, 1 for records that can't be used, 2 for a wrong option
 or an unreadable file, and 3 if the output was lost.
 
-Division is instant. On four cores, fitting storms that disagree took under a second for a response
-of 48 hours, 4 seconds for 72 hours, 15 for 120 and 90 for 240.
+In a tie, the earliest and the latest response aren't the ends of a range. Another that ties may have
+a higher peak than both, and so may its prediction.
+
+Division is quick. On four cores, fitting twenty storms that disagree took 2 seconds for a response
+of 48 hours, 5 for 72 hours, 20 for 120 and 200 for 240. Rain with 17 digits takes about ten times
+as long as rain with one decimal place.
 
 ## What's proved and what's tested
 The proofs start from the records as they were read, and end at the exact fractions that the report
@@ -109,3 +116,4 @@ If one of those checks failed, the program would panic and print no response.
 [test/model.py](test/model.py) is a plain version of the command in Python, with a search of its own.
 The built program has to give its whole report on 1,024 cases that mix the options and kinds of
 record, and its ties for responses of up to 12 hours. Responses of 72 hours are audited without it.
+[test/pace.py](test/pace.py) checks that a wrong volume or background doesn't slow the fit much.
