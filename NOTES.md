@@ -1,26 +1,7 @@
 # Notes
 
 ## Open questions
-- **Do storms with different names overlap?** "Overlapping storms" is taken to mean bursts of rain
-  within one record. Hours aren't compared between names, so runoff that's left from one storm counts
-  as the next one's, with no note. The alternative is one clock for all storms, which would rule out
-  records that each start at hour 0.
-- **Should rows with missing readings count toward the default length?** They do, since leaving them
-  out would take their runoff to be zero. But then a storm with no readings at all can lengthen the
-  response, and make a fit exact by giving spare volume somewhere to go. The report has a note for
-  such hours. The alternative is to ignore a storm that has no readings.
-- **What is the volume of one unit of rain?** SPEC.md gives no units and no area. It's 1 unless the
-  user gives `--volume` or `--area`, so by default rain and flow share a unit. It's never guessed
-  from the readings, and all of the rain runs off, so users have to take out losses first.
-- **How long is the response?** Unless `--hours` says, it's the longest stretch in any record from an
-  hour of rain through the dry hours after it. That's too short if no record has a dry spell in which
-  the river settles, and only one hour if it never stops raining. The report then only hints at
-  `--hours`. The alternative is to require `--hours`.
-- **Can rain be missing too?** "Missing readings" is taken to mean flow. Missing rain is refused.
-- **Which response wins a tie?** The one with the most flow in hour 0, then in hour 1, and so on.
-  The report says that there was a tie, and shows the latest too. Ties are usual when the volume is
-  off, and the two can then be far apart without bounding the peak. The alternative is to show each
-  hour's least and greatest flow, at the cost of two more searches for each hour.
+None.
 
 ## Rules that must always hold
 1. The response is never negative.
@@ -33,8 +14,24 @@
 7. A report without the note on ties has the only closest response. One with it shows the earliest
    and the latest.
 8. Without `--hours`, the response is long enough to put runoff in every hour that follows rain.
+9. With `--losses`, every rule above holds of the net rain. A bridged reading is still missing: it's
+   never fitted and adds no error.
+10. In every hour, net rain is between 0 and the gauge rain.
+11. Where a loss is found and the runoff depth is between 0 and the storm's rain, the net rain adds up
+    to exactly that depth.
+12. Without `--losses`, no loss is read, taken out or reported.
 
 ## Other rules
+- Storms with different names never overlap. Runoff that's left from one counts as the next one's,
+  with no note.
+- The volume of one unit of rain is 1 unless `--volume` or `--area` gives it. It's never guessed from
+  the readings. Without `--losses`, all of the rain runs off.
+- Unless `--hours` says, the response is as long as the longest stretch in any record from an hour of
+  rain through the dry hours after it. If that's too short, the report at most hints at `--hours`.
+- Rows with missing readings count toward that length, even in a storm with no readings at all.
+- Only flow can be missing. Missing rain is refused.
+- A tie goes to the response with the most flow in hour 0, then in hour 1, and so on. The report shows
+  the latest too.
 - Hour 0 of the response is the hour in which the rain falls. No rain falls before a storm's first row.
 - Every reading counts equally, even one before the rain or in a storm with no rain.
 - A reading below the background is kept, and counts as error. A negative one, such as -999, is refused.
@@ -52,3 +49,24 @@
 - An exponent has to be between -999 and 999. Decimals are rounded half to even.
 - The report has a note for a tie, for hours of the response that no reading covers, and for runoff
   that's over twice or under half of the model's.
+
+### With `--losses`
+- The `rain` column and `--predict` are gauge rain. Each storm has one loss, which turns its rain into
+  net rain: `constant` takes that depth off every hour, `initial` takes it off the first rain, and
+  `proportional` takes that share off every hour. Everything else works on net rain.
+- A storm's runoff depth is the sum of flow less its background, from its first gauge rain to its last
+  row, divided by the volume. A reading below the background counts as minus, and a negative depth as 0.
+- The loss is the least that leaves exactly that depth. It's 0 if the depth is more than the rain, or
+  if there's no rain.
+- For that sum alone, a gap is bridged by a straight line between the readings on either side, even
+  if one is from before the rain. In the hour before its first row, a storm is at its background.
+  Only the hours in the sum count as bridged.
+- A storm with rain, no given loss and no last reading is refused (exit 1). The message names the
+  first such storm.
+- A `loss` column follows the rules of `background`. A given loss is used and shown as it is, even if
+  it's more than the rain, and its storm gets no note. A share over 1 is exit 1.
+- The new rain loses `--predict-loss`, or else the median loss of the storms that have net rain, given
+  or found. That option needs `--losses` and `--predict`, and a share over 1 in it is exit 2.
+- Two notes follow the others: for storms that ran off more than their rain, and for those that end
+  high. A storm ends high if its last reading is further above its background than a tenth of the
+  greatest such rise from its first gauge rain on. A bridged hour isn't such a rise.
