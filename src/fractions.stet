@@ -31,6 +31,48 @@ pub fn Fraction.over(self, divisor: Integer) -> Fraction {
   Fraction { numerator: @numerator, denominator: @denominator.mul(divisor) }
 }
 
+pub fn Fraction.plus(self, other: Fraction) -> Fraction {
+  Fraction {
+    numerator: @numerator.mul(other.denominator).add(other.numerator.mul(@denominator)),
+    denominator: @denominator.mul(other.denominator),
+  }
+}
+
+pub fn Fraction.minus(self, other: Fraction) -> Fraction {
+  @plus(Fraction { ..other, numerator: other.numerator.neg() })
+}
+
+pub fn Fraction.multiplied_by(self, other: Fraction) -> Fraction {
+  @times(other.numerator).over(other.denominator)
+}
+
+pub fn Fraction.divided_by(self, other: Fraction) -> Fraction {
+  require other.sign() > 0
+
+  @times(other.denominator).over(other.numerator)
+}
+
+// Returns how much more this fraction is than the other, or 0 if it's no more.
+pub fn Fraction.beyond(self, other: Fraction) -> Fraction {
+  difference = @minus(other)
+  if difference.sign() > 0 { difference } else { Fraction.whole(0) }
+}
+
+// Returns the same number in lowest terms.
+pub fn Fraction.reduced(self) -> Fraction {
+  common = gcd(@numerator, @denominator)
+  Fraction {
+    numerator: divide_exactly(@numerator, common),
+    denominator: divide_exactly(@denominator, common),
+  }
+}
+
+pub fn add_up(terms: [Fraction]) -> Fraction {
+  var sum = Fraction.whole(0)
+  for term in terms { sum = sum.plus(term).reduced() }
+  sum
+}
+
 // The library doesn't say this itself, but it follows from what `is_zero` claims.
 pub proof fn sign_follows_value(number: Integer) {
   claim (number.sign() < 0) == (number.value() < 0)

@@ -31,3 +31,17 @@ test "what's written reads back the same, unless it's marked" (above: u32, below
   decimal = fraction.decimal_text()
   expect decimal.starts_with("~") == (number(decimal.trim_prefix("~")).compare(fraction) != 0)
 }
+
+test "arithmetic is exact" {
+  expect number("1/3").plus(number("0.5")).exact_text() == "5/6"
+  expect number("1/3").minus(number("0.5")).exact_text() == "-1/6"
+  expect number("2/3").multiplied_by(number("0.25")).exact_text() == "1/6"
+  expect number("2/3").divided_by(number("0.25")).exact_text() == "8/3"
+  expect number("0.5").beyond(number("1/3")).exact_text() == "1/6"
+  expect number("1/3").beyond(number("0.5")).exact_text() == "0"
+}
+
+test "a long sum stays in lowest terms" {
+  expect add_up(List.filled(1000, number("0.10"))) == Fraction.whole(100)
+  expect add_up([]) == Fraction.whole(0)
+}

@@ -1,7 +1,5 @@
 import ./records as reading
-import ./samples { written }
-
-fn number(text: Str) -> Fraction { Fraction.parse(text) else panic("that's a number") }
+import ./samples { number, written }
 
 fn plain() -> Question { Question { background: number("0"), volume: number("1") } }
 
