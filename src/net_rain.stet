@@ -1,5 +1,5 @@
 // Turns gauge rain into net rain, and finds the loss that leaves a given depth of it.
-import ./fractions { Fraction }
+import ./fractions { Fraction, add_up }
 
 // What a loss is: a depth off every hour, a depth off the first rain, or a share of every hour.
 pub type LossMethod = constant | initial | proportional
@@ -25,4 +25,29 @@ pub fn net_rain(rain: [Fraction], method: LossMethod, loss: Fraction) -> List<Fr
   }
 
   net
+}
+
+// Returns the net rain that one more unit of loss takes away, at most.
+fn rate_of_loss(rain: [Fraction], method: LossMethod, net: [Fraction]) -> Fraction {
+  match method {
+    :constant => Fraction.whole(net.count(depth => depth.sign() > 0))
+    :initial => Fraction.whole(1)
+    :proportional => add_up(rain)
+  }
+}
+
+// Returns the least loss that leaves no more than `depth` of net rain.
+//
+// This is Newton's method. The rate never grows with the loss, so no step goes too far, and one
+// only falls short if it dries up an hour.
+pub fn least_loss(rain: [Fraction], method: LossMethod, depth: Fraction) -> Fraction {
+  require depth.sign() >= 0
+
+  var loss = Fraction.whole(0)
+  loop {
+    net = net_rain(rain, method, loss)
+    excess = add_up(net).minus(depth)
+    if excess.sign() <= 0 { return loss }
+    loss = loss.plus(excess.divided_by(rate_of_loss(rain, method, net))).reduced()
+  }
 }
