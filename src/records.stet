@@ -2,16 +2,18 @@
 import csv
 import unicode
 import ./fractions { Fraction }
+import ./net_rain { LossMethod }
 
 const required_columns: List<Text> = ["storm", "hour", "rain", "flow"]
 
 // How a missing reading may be written, in lower case.
 const missing_marks: List<Text> = ["", "?", "-", "na", "n/a", "nan"]
 
-// One storm, in the user's units. `background` is none unless the storm has its own.
+// One storm, in the user's units. `background` and `loss` are none unless the storm has its own.
 pub data Record {
   name: Text,
   background: Fraction? = none,
+  loss: Fraction? = none,
   rain: List<Fraction> = [],
   flow: List<Fraction?> = [],
 }
@@ -25,6 +27,9 @@ pub table Mistake     | message: Str {
   bad_flow            | "the flow has to be a number that's 0 or more, or blank if it's missing"
   bad_background      | "the background has to be a number that's 0 or more, or blank"
   unsteady_background | "the background has to stay the same throughout a storm"
+  bad_loss            | "the loss has to be a number that's 0 or more, or blank"
+  bad_share           | "a proportional loss is a share, so it can't be more than 1"
+  unsteady_loss       | "the loss has to stay the same throughout a storm"
 }
 
 pub type RecordError = no_column(Text) | bad_row(line: Size, Mistake)
@@ -36,7 +41,14 @@ pub fn RecordError.message(self) -> Text {
   }
 }
 
-data Row { storm: Text, hour: Int, rain: Fraction, flow: Fraction?, background: Fraction? }
+data Row {
+  storm: Text,
+  hour: Int,
+  rain: Fraction,
+  flow: Fraction?,
+  background: Fraction?,
+  loss: Fraction?,
+}
 
 // A column that the file doesn't have is blank.
 fn cell(reader: csv.Reader, column: Str) -> Text { unicode.trim(reader.get(column) else "") }
@@ -53,7 +65,13 @@ fn parse_amount(text: Str, mistake: Mistake) -> Fraction? {
   some(Fraction.parse(text) else fail mistake)
 }
 
-fn parse_row(reader: csv.Reader) -> Row {
+fn parse_loss(text: Str, method: LossMethod) -> Fraction? {
+  loss = try parse_amount(text, :bad_loss)
+  if not method.allows(loss) { fail Mistake.bad_share }
+  loss
+}
+
+fn parse_row(reader: csv.Reader, losses: LossMethod?) -> Row {
   storm = cell(reader, "storm")
   if storm.is_empty() { fail Mistake.no_name }
 
@@ -63,7 +81,15 @@ fn parse_row(reader: csv.Reader) -> Row {
     rain: parse_amount(cell(reader, "rain"), :bad_rain) else fail Mistake.missing_rain,
     flow: parse_amount(cell(reader, "flow"), :bad_flow),
     background: parse_amount(cell(reader, "background"), :bad_background),
+    loss: if losses is some(method) { parse_loss(cell(reader, "loss"), method) } else { none },
   }
+}
+
+// Reads on in a column that has one value for a storm, which may be on any of its rows.
+fn steady(earlier: Fraction?, given: Fraction?, mistake: Mistake) -> Fraction? {
+  value = given else return earlier
+  if earlier is some(before) and before.compare(value) != 0 { fail mistake }
+  value
 }
 
 // A storm whose rows are still being read.
@@ -81,21 +107,16 @@ fn Draft.add(edit self, row: Row) {
   // A skipped row would shift every later reading by an hour.
   if @last_hour is some(last) and last.checked_add(1) != row.hour { fail Mistake.hour_out_of_step }
 
-  if row.background is some(level) {
-    if @record.background is some(earlier) and earlier.compare(level) != 0 {
-      fail Mistake.unsteady_background
-    }
-
-    @record.background = level
-  }
-
+  @record.background = steady(@record.background, row.background, :unsteady_background)
+  @record.loss = steady(@record.loss, row.loss, :unsteady_loss)
   @last_hour = row.hour
   @record.rain.push(row.rain)
   @record.flow.push(row.flow)
 }
 
-// Returns the storms in the order that they first appear.
-pub fn parse(text: Str) -> List<Record> {
+// Returns the storms in the order that they first appear. Their losses are only read if there's a
+// method for them.
+pub fn parse(text: Str, losses: LossMethod? = none) -> List<Record> {
   var reader = csv.named_reader(text, ',')
   reader.rename_columns(name => unicode.trim(name).lower_ascii())
   for column in required_columns {
@@ -108,7 +129,7 @@ pub fn parse(text: Str) -> List<Record> {
     if reader.row.all(content => content.is_blank()) { continue }
 
     {
-      row = parse_row(reader)
+      row = parse_row(reader, losses)
       drafts.get_or_insert(row.storm, Draft { record: Record { name: row.storm } }).add(row)
     } catch mistake {
       fail RecordError.bad_row(reader.line, mistake)

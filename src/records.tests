@@ -40,6 +40,29 @@ test "a storm may give its own background, once or on every row" {
   expect parse("{start}a,1,0,1,low\n") fails RecordError.bad_row(3, :bad_background)
 }
 
+const with_loss = "storm,hour,rain,flow,Loss\na,0,1,1,0.5\n"
+
+test "a storm may give its loss, on any of its rows" {
+  method = each(LossMethod.all)
+  records = parse("{with_loss}a,1,0,1,NA\na,2,0,1,1/2\nb,0,1,1,\nb,1,0,1,1\nc,0,1,1,\n", method)
+  expect listed(records.map(record => record.loss)) == "1/2 1 missing"
+  expect parse("{with_loss}a,1,0,1,0.6", method) fails RecordError.bad_row(3, :unsteady_loss)
+  expect parse("{with_loss}b,0,0,1,{each("heavy", "-1")}", method) fails RecordError.bad_row(
+    3,
+    :bad_loss,
+  )
+}
+
+test "a loss over 1 is refused if it's a share" {
+  text = "{with_loss}b,0,1,1,1.5"
+  expect parse(text, :proportional) fails RecordError.bad_row(3, :bad_share)
+  expect listed([parse(text, each(LossMethod.constant, :initial))[1].loss]) == "3/2"
+}
+
+test "without a method, the loss column is ignored" {
+  expect parse("{with_loss}a,1,0,1,heavy\na,2,0,1,3")[0].loss is none
+}
+
 test "a mistake is reported with its line" {
   start = "{header}a,0,1,1\n"
   expect parse("{start},1,0,1") fails RecordError.bad_row(3, :no_name)
