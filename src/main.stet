@@ -6,9 +6,11 @@ import io
 import system
 import unicode
 import ./fractions { Fraction }
+import ./losses { NoLastReading, take_out }
+import ./net_rain { LossMethod }
 import ./ratios { Ratio, equals, ratio, times }
 import ./records { RecordError }
-import ./report { report }
+import ./report { Notation, report }
 import ./rules
 import ./study { Hours, Question, Refusal, study }
 
@@ -35,20 +37,29 @@ RainPattern is FromText {
 // rain and flow, or - for standard input. Leave a flow blank if the reading is missing.
 data Options {
   file: cli.FileOrDash,
-  background: Fraction,   // the river's steady flow when there's no rain
-  area: Positive?,        // the catchment's area, for rain in mm and flow in m3/s
-  volume: Positive?,      // or the sum of the hourly flows from one unit of rain (1 without either)
-  hours: Hours?,          // how long the response lasts, if not as long as the records show
+  background: Fraction,  // the river's steady flow when there's no rain
+  area: Positive?,  // the catchment's area, for rain in mm and flow in m3/s
+  volume: Positive?,  // or the sum of the hourly flows from one unit of rain (1 without either)
+  hours: Hours?,  // how long the response lasts, if not as long as the records show
   predict: RainPattern?,  // predict the flow for this hourly rain, such as 2,0,1.5
-  fractions: Bool,        // print exact fractions in place of decimals
-} where area is none or volume is none, "give --area or --volume, but not both"
+  losses: LossMethod?,  // read rain as gauge rain, and take out losses by this method
+  predict_loss: Fraction?,  // the loss of the rain in --predict, if not the storms' median
+  fractions: Bool,  // print exact fractions in place of decimals
+}
+  where area is none or volume is none, "give --area or --volume, but not both",
+    predict_loss is none or (losses is not none and predict is not none),
+    "--predict-loss needs both --losses and --predict",
+    if (losses, predict_loss) is (some(method), some(loss)) { method.allows(loss) } else { true },
+    "--predict-loss can't be more than 1, since a proportional loss is a share"
 
 Options is cli.Cli {
   file as "FILE",
   background as "-b --background FLOW",
   area as "--area KM2",
   volume as "--volume SUM",
-  predict as "-p --predict RAIN"
+  predict as "-p --predict RAIN",
+  losses as "--losses METHOD",
+  predict_loss as "--predict-loss X"
 }
 
 fn Options.unit_volume(self) -> Fraction {
@@ -76,10 +87,12 @@ fn answer(options: Options, text: Str) -> Text {
     new_rain: options.predict?.depths else [],
   }
 
-  report(
-    study(records.parse(text), question),
-    if options.fractions { :fractions } else { :decimals },
-  )
+  notation: Notation = if options.fractions { :fractions } else { :decimals }
+  storms = records.parse(text, options.losses)
+  method = options.losses else return report(study(storms, question), none, notation)
+
+  losses = take_out(storms, question, method, options.predict_loss)
+  report(study(losses.storms.map(storm => storm.record), losses.question), losses, notation)
 }
 
 fn complain(exit_code: u8, message: Str) -> u8 {
@@ -95,6 +108,7 @@ fn main() -> u8 {
     return match e {
       csv.ParseError(error) => complain(1, "{error}")
       RecordError(error) => complain(1, error.message())
+      NoLastReading(refusal) => complain(1, refusal.message())
       Refusal(refusal) => complain(1, refusal.message())
     }
   }

@@ -2,9 +2,15 @@
 import server/scenarios { CommandResult, run_command }
 
 const example: Str = embed "../examples/storms.csv"
+const gauge_example: Str = embed "../examples/gauge.csv"
 
 fn with_tool(scene: fn()) {
-  scenarios.run(main, autostart: false, files: [("storms.csv", example)], scene)
+  scenarios.run(
+    main,
+    autostart: false,
+    files: [("storms.csv", example), ("gauge.csv", gauge_example)],
+    scene,
+  )
 }
 
 // Each word of `rows` is a row of storm, hour, rain and flow.
@@ -180,9 +186,276 @@ test "wrong options and unreadable files exit with 2" with scenarios {
       ("storms.csv -b 5 --hours 0", "--hours"),
       ("storms.csv -b 5 --predict 1,,2", "--predict has to be numbers"),
       ("storms.csv -b 5 --predict 1,-2", "--predict has to be numbers"),
+      ("storms.csv -b 5 --losses linear", "--losses"),
+      ("storms.csv -b 5 -p 2 --predict-loss 1", "needs both --losses and --predict"),
+      ("storms.csv -b 5 --losses initial --predict-loss 1", "needs both --losses and --predict"),
+      ("storms.csv -b 5 --losses initial -p 2 --predict-loss -1", "--predict-loss has to be a"),
+      ("storms.csv -b 5 --losses proportional -p 2 --predict-loss 1.01", "can't be more than 1"),
     ] {
       outcome = run_command(arguments)
       expect outcome.exit_code == 2 and outcome.stdout == "" and outcome.stderr.contains(message)
     }
+  })
+}
+
+test "the README's example of losses" with scenarios {
+  expected = """
+    Fit: exact, by polynomial division.
+
+    Losses (constant)
+    storm    rain     net    loss  bridged
+    March  5.5000  3.0000  1.0000        0
+    June   9.2000  4.0000  2.0000        0
+
+    Response to one unit of rain (volume 10.0000)
+    hour    flow
+       0  1.0000
+       1  4.0000
+       2  3.0000
+       3  2.0000
+       4  0.0000
+
+    Leftover error (total 0.0000)
+    storm  background  readings  missing   error
+    March      5.0000         6        0  0.0000
+    June       5.0000         7        0  0.0000
+
+    Predicted flow, with the background (loss 1.5000)
+    hour     flow
+       0   7.0000
+       1  13.0000
+       2  12.5000
+       3  15.0000
+       4   9.5000
+       5   8.0000
+       6   5.0000
+
+    """
+  with_tool(() => {
+    expect run_command("gauge.csv -b 5 --area 36 --losses constant -p 3.5,1,3")
+      == CommandResult { stdout: expected }
+  })
+}
+
+test "initial losses may be found or given" with scenarios {
+  rows = """
+    storm,hour,rain,flow,loss
+    April,0,1,2,
+    April,1,3,3.5,
+    April,2,1,6,
+    April,3,0,5.5,
+    April,4,0,3,
+    April,5,0,2,
+    May,0,2,2,3
+    May,1,3,4,
+    May,2,0,6,
+    May,3,0,,
+    """
+  expected = """
+    Fit: exact, by polynomial division.
+
+    Losses (initial)
+    storm  rain  net  loss  bridged
+    April     5  5/2   5/2        0
+    May       5    2     3        0
+
+    Response to one unit of rain (volume 4)
+    hour  flow
+       0     1
+       1     2
+       2     1
+       3     0
+
+    Leftover error (total 0)
+    storm  background  readings  missing  error
+    April           2         6        0      0
+    May             2         3        1      0
+
+    Predicted flow, with the background (loss 3/2)
+    hour  flow
+       0     2
+       1   7/2
+       2     6
+       3  11/2
+       4     3
+       5     2
+
+    """
+  with_tool(() => {
+    expect run_command(
+      "- -b 2 --volume 4 --losses initial -p 1,2,1 --predict-loss 1.5 --fractions",
+      input: rows,
+    ) == CommandResult { stdout: expected }
+  })
+}
+
+test "proportional losses are found across gaps" with scenarios {
+  rows = """
+    storm,hour,rain,flow,background
+    A,0,4,3,
+    A,1,2,6,
+    A,2,0,,
+    A,3,0,2,
+    A,4,0,1,
+    B,0,3,,3
+    B,1,0,5,
+    B,2,0,4,
+    B,3,0,2.9,
+    """
+  expected = """
+    Fit: approximate, by least total absolute error.
+    Division didn't work: no storm has enough readings in a row from its first rain.
+
+    Losses (proportional)
+    storm  rain    net   loss  bridged
+    A         6   11/4  13/24        1
+    B         3  39/40  27/40        1
+
+    Response to one unit of rain (volume 4)
+    hour     flow
+       0    12/11
+       1    80/39
+       2  368/429
+
+    Leftover error (total 9223/12870)
+    storm  background  readings  missing   error
+    A               1         4        1  53/117
+    B               3         3        1  29/110
+
+    Predicted flow, with the background (loss 73/120)
+    hour       flow
+       0      58/11
+       1   1057/117
+       2  5611/1287
+
+    """
+  with_tool(() => {
+    expect run_command(
+      "- -b 1 --volume 4 --hours 3 --losses proportional -p 10 --fractions",
+      input: rows,
+    ) == CommandResult { stdout: expected }
+  })
+}
+
+test "losses that can't be trusted are noted" with scenarios {
+  rows = """
+    storm,hour,rain,flow
+    Thaw,0,1,3
+    Thaw,1,0,5
+    Thaw,2,0,3
+    Thaw,3,0,1
+    Cut,0,4,3
+    Cut,1,0,5
+    Cut,2,0,3
+    Summer,0,2,1
+    Summer,1,3,0.5
+    Summer,2,0,1
+    Dry,0,0,1
+    Dry,1,0,
+    Wet,0,6,3
+    Wet,1,0,6
+    Wet,2,0,2.5
+    Wet,3,0,1.5
+    """
+  expected = """
+    Fit: approximate, by least total absolute error.
+    Division didn't work: it leaves a remainder, so the readings disagree or the response is too short (see --hours).
+    Note: several responses fit equally well. The earliest is chosen, and the latest is beside it.
+    Note: these storms ran off more than their rain, so they have no loss: Thaw.
+    Note: these storms end with the river still high, so their losses may be too large: Cut.
+
+    Losses (constant)
+    storm     rain     net    loss  bridged
+    Thaw    1.0000  1.0000  0.0000        0
+    Cut     4.0000  2.0000  2.0000        0
+    Summer  5.0000  0.0000  3.0000        0
+    Dry     0.0000  0.0000  0.0000        0
+    Wet     6.0000  2.2500  3.7500        0
+
+    Response to one unit of rain (volume 4.0000)
+    hour     flow   latest
+       0   1.0000  ~0.8889
+       1  ~2.2222  ~2.2222
+       2  ~0.7778  ~0.8889
+
+    Leftover error (total ~6.3889)
+    storm   background  readings  missing    error
+    Thaw        1.0000         4        0   4.0000
+    Cut         1.0000         3        0  ~0.8889
+    Summer      1.0000         3        0   0.5000
+    Dry         1.0000         1        1   0.0000
+    Wet         1.0000         4        0   1.0000
+
+    Predicted flow, with the background (loss 2.0000)
+    hour     flow   latest
+       0   2.0000  ~1.8889
+       1  ~3.2222  ~3.2222
+       2  ~1.7778  ~1.8889
+       3   1.0000   1.0000
+
+    """
+  with_tool(() => {
+    expect run_command("- -b 1 --volume 4 --hours 3 --losses constant -p 3,1", input: rows)
+      == CommandResult { stdout: expected }
+  })
+}
+
+test "without --losses, the loss column is ignored" with scenarios {
+  rows = """
+    storm,hour,rain,flow,loss
+    A,0,2,3,heavy
+    A,1,0,5,
+    A,2,0,3,
+    """
+  expected = """
+    Fit: exact, by polynomial division.
+
+    Response to one unit of rain (volume 4.0000)
+    hour    flow
+       0  1.0000
+       1  2.0000
+       2  1.0000
+
+    Leftover error (total 0.0000)
+    storm  background  readings  missing   error
+    A          1.0000         3        0  0.0000
+
+    Predicted flow, with the background
+    hour    flow
+       0  3.0000
+       1  5.0000
+       2  3.0000
+
+    """
+  with_tool(() => {
+    expect run_command("- -b 1 --volume 4 -p 2", input: rows) == CommandResult { stdout: expected }
+  })
+}
+
+test "a missing last reading is refused, with the storm and the remedy" with scenarios {
+  rows = gauge_example.replace("June,6,0.2,5", "June,6,0,NA")
+  message = "hydrograph: the loss of storm June can't be found, since its last reading is missing; "
+    + "give its loss in a loss column, or end its rows at a reading\n"
+  with_tool(() => {
+    expect run_command("- -b 5 --area 36 --losses constant", input: rows)
+      == CommandResult { exit_code: 1, stderr: message }
+  })
+}
+
+test "a share over 1 in the loss column exits with 1" with scenarios {
+  rows = "storm,hour,rain,flow,loss\nA,0,2,3,1.5\nA,1,0,5,\nA,2,0,3,\n"
+  message = "hydrograph: line 2: a proportional loss is a share, so it can't be more than 1\n"
+  with_tool(() => {
+    expect run_command("- -b 1 --volume 4 --losses proportional", input: rows)
+      == CommandResult { exit_code: 1, stderr: message }
+  })
+}
+
+test "a storm's name can't add a line to a note on losses, or to a refusal" with scenarios {
+  with_tool(() => {
+    output = run_on("\"a\nb\",0,1,2 c,0,1,2", "-b 0 --losses initial").stdout
+    expect output.contains("so they have no loss: a\u{fffd}b, c.\n")
+    expect output.contains("may be too large: a\u{fffd}b, c.\n")
+    expect run_on("\"a\nb\",0,1,", "-b 0 --losses initial").stderr.lines().size == 1
   })
 }

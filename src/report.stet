@@ -3,6 +3,7 @@ import unicode
 import ./division { Obstacle }
 import ./fitting { Fit }
 import ./fractions { Fraction }
+import ./losses { Loss, Losses }
 import ./series { Series }
 import ./study { Findings }
 
@@ -57,6 +58,37 @@ fn warnings(findings: Findings) -> Text {
   text
 }
 
+// A name is written as a table would write it, so that it can't add a line to the report.
+fn note_on(losses: Losses, applies: fn(Loss) -> Bool, remark: Str) -> Text {
+  names = losses.storms.filter(storm => applies(storm.loss)).map(storm => storm.record.name)
+  if names.is_empty() { return "" }
+  unicode.format_table([["Note: these storms {remark}: {names.join(", ")}."]], [])
+}
+
+fn loss_warnings(losses: Losses) -> Text {
+  note_on(losses, loss => loss.exceeds_rain, "ran off more than their rain, so they have no loss")
+    + note_on(
+      losses,
+      loss => loss.ends_high,
+      "end with the river still high, so their losses may be too large",
+    )
+}
+
+fn loss_table(losses: Losses, notation: Notation) -> Text {
+  var rows: List<List<Text>> = [["storm", "rain", "net", "loss", "bridged"]]
+  for storm in losses.storms {
+    rows.push([
+      storm.record.name,
+      notation.show(storm.gauge_total),
+      notation.show(storm.net_total),
+      notation.show(storm.loss.amount),
+      "{storm.loss.bridged}",
+    ])
+  }
+
+  unicode.format_table(rows, [:left, :right, :right, :right, :right])
+}
+
 // The first series is for the chosen response, and a second is for its rival.
 fn flow_table(columns: [Series], notation: Notation) -> Text {
   var heading: List<Text> = ["hour", "flow"]
@@ -85,16 +117,24 @@ fn error_table(findings: Findings, notation: Notation) -> Text {
   unicode.format_table(rows, [:left, :right, :right, :right, :right])
 }
 
-pub fn report(findings: Findings, notation: Notation) -> Text {
+pub fn report(findings: Findings, losses: Losses?, notation: Notation) -> Text {
   fit = findings.fit
   var text = verdict(fit) + warnings(findings)
+  if losses is some(taken) {
+    text += loss_warnings(taken)
+    text += "\nLosses ({taken.method.name})\n"
+    text += loss_table(taken, notation)
+  }
+
   text += "\nResponse to one unit of rain (volume {notation.show(fit.response.volume)})\n"
   text += flow_table(fit.candidates(), notation)
   text += "\nLeftover error (total {notation.show(findings.total_error)})\n"
   text += error_table(findings, notation)
 
   if not findings.predictions.is_empty() {
-    text += "\nPredicted flow, with the background\n"
+    text += "\nPredicted flow, with the background"
+    if losses is some(taken) { text += " (loss {notation.show(taken.predict_loss)})" }
+    text += "\n"
     text += flow_table(findings.predictions, notation)
   }
 
