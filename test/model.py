@@ -3,8 +3,9 @@
 It works in the user's units, and finds the fit by a textbook tableau with Bland's rule, so it shares
 neither the program's scaling nor its search.
 """
-from dataclasses import dataclass
+from dataclasses import dataclass, replace
 from fractions import Fraction
+from statistics import median
 
 
 @dataclass
@@ -13,6 +14,7 @@ class Storm:
     background: Fraction
     rain: list
     flow: list  # None where a reading is missing
+    loss: Fraction = None  # None unless it's given
 
 
 def rain_before(rain, hour, hours):
@@ -159,8 +161,78 @@ def flow_table(columns, show):
         yield " ".join([str(hour), *map(show, flows)])
 
 
-def report(storms, background, volume, asked_hours, new_rain, show):
+def net_rain(rain, method, loss):
+    if method == "constant":
+        return [depth - min(depth, loss) for depth in rain]
+    if method == "proportional":
+        return [depth * (1 - loss) for depth in rain]
+
+    net = []
+    for depth in rain:
+        net.append(depth - min(depth, loss))
+        loss -= min(depth, loss)
+    return net
+
+
+def least_loss(rain, method, depth):
+    """Tries every loss that could leave that depth."""
+    wettest = sorted(rain, reverse=True)
+    losses = [(sum(wettest[:hours]) - depth) / hours for hours in range(1, len(rain) + 1)]
+    losses += [1 - depth / sum(rain)]
+    losses += [sum(rain) - depth]
+    return min(loss for loss in losses if loss >= 0 and sum(net_rain(rain, method, loss)) == depth)
+
+
+def find_loss(storm, method, volume):
+    """Returns the loss, the hours bridged, whether more ran off than fell, and whether it ends high."""
+    if storm.loss is not None or not any(storm.rain):
+        return storm.loss or Fraction(0), 0, False, False
+    if storm.flow[-1] is None:
+        raise Refusal(
+            f"the loss of storm {storm.name} can't be found, since its last reading is missing; "
+            "give its loss in a loss column, or end its rows at a reading"
+        )
+
+    rises = {hour: reading - storm.background for hour, reading in enumerate(storm.flow) if reading is not None}
+    rises[-1] = Fraction(0)
+
+    def bridged(hour):
+        before, after = max(at for at in rises if at < hour), min(at for at in rises if at > hour)
+        return rises[before] + (rises[after] - rises[before]) * (hour - before) / (after - before)
+
+    hours = range(min(hour for hour, depth in enumerate(storm.rain) if depth), len(storm.flow))
+    depth = max(Fraction(0), sum(rises[hour] if hour in rises else bridged(hour) for hour in hours) / volume)
+    exceeds_rain = depth > sum(storm.rain)
+    return (
+        Fraction(0) if exceeds_rain else least_loss(storm.rain, method, depth),
+        sum(hour not in rises for hour in hours),
+        exceeds_rain,
+        rises[hours[-1]] > max(rises[hour] for hour in hours if hour in rises) / 10,
+    )
+
+
+def take_out_losses(storms, method, volume, show):
+    """Returns the storms with their losses and net rain, and the report's notes and table on them."""
+    net_storms, overrun, high, rows = [], [], [], []
+    for storm in storms:
+        loss, bridged, exceeds_rain, ends_high = find_loss(storm, method, volume)
+        net = net_rain(storm.rain, method, loss)
+        net_storms.append(replace(storm, rain=net, loss=loss))
+        overrun += [storm.name] * exceeds_rain
+        high += [storm.name] * ends_high
+        rows.append(f"{storm.name} {show(sum(storm.rain))} {show(sum(net))} {show(loss)} {bridged}")
+
+    remarks = [
+        ("ran off more than their rain, so they have no loss", overrun),
+        ("end with the river still high, so their losses may be too large", high),
+    ]
+    lines = [f"Note: these storms {remark}: {', '.join(names)}." for remark, names in remarks if names]
+    return net_storms, lines + ["", f"Losses ({method})", "storm rain net loss bridged"] + rows
+
+
+def report(storms, background, volume, asked_hours, new_rain, show, method=None, new_loss=None):
     """Yields the report's lines, with one space between a table's columns."""
+    storms, loss_lines = take_out_losses(storms, method, volume, show) if method else (storms, [])
     hours = response_hours(storms, asked_hours)
     earliest, latest = closest(storms, hours, volume)
     responses = [earliest] if earliest == latest else [earliest, latest]
@@ -171,6 +243,7 @@ def report(storms, background, volume, asked_hours, new_rain, show):
     else:
         yield f"Fit: {quality}, by polynomial division."
     yield from notes(storms, responses)
+    yield from loss_lines
 
     yield from ["", f"Response to one unit of rain (volume {show(volume)})"]
     yield from flow_table(responses, show)
@@ -183,5 +256,12 @@ def report(storms, background, volume, asked_hours, new_rain, show):
         yield f"{storm.name} {show(storm.background)} {counts} {show(error([storm], earliest))}"
 
     if new_rain:
-        yield from ["", "Predicted flow, with the background"]
+        title = "Predicted flow, with the background"
+        if method:
+            if new_loss is None:
+                new_loss = median(storm.loss for storm in storms if any(storm.rain))
+            new_rain = net_rain(new_rain, method, new_loss)
+            title += f" (loss {show(new_loss)})"
+
+        yield from ["", title]
         yield from flow_table([predicted(new_rain, background, flows) for flows in responses], show)

@@ -9,6 +9,7 @@ from fractions import Fraction
 import model
 
 FEATURES = ["decimals", "area", "hours", "own background", "dry start", "cut short", "gaps", "noise"]
+METHODS = ["constant", "initial", "proportional"]
 MISSING_MARKS = ["", " ", "?", "-", "NA", "na", "n/a", "N/A", "NaN"]
 
 # Each of these has to come up in some case, or the cases have become too narrow.
@@ -17,6 +18,7 @@ OUTCOMES = [
     "wrong volume", "equally well", "no reading covers", "over twice", "under half", "Predicted",
     "~", "nothing to fit", "--hours can't",
 ]
+LOSS_OUTCOMES = ["more than their rain", "still high", "last reading is missing", "(loss "]
 
 
 def amount(rng, low=0):
@@ -58,6 +60,18 @@ def make_storm(rng, name, features, background, truth):
     return model.Storm(name, background, (rain + [Fraction(0)] * len(flow))[: len(flow)], flow)
 
 
+def any_loss(rng, method):
+    return amount(rng) / (4 if method == "proportional" else 2)
+
+
+def add_losses(rng, storm, method):
+    """Makes the rain more than what ran off, and sometimes gives the storm a loss."""
+    if rng.random() < 0.8:
+        storm.rain = [depth + amount(rng) if depth or rng.random() < 0.1 else depth for depth in storm.rain]
+    if rng.random() < 0.25:
+        storm.loss = any_loss(rng, method)
+
+
 def as_csv(rng, storms, background):
     """Mixes the storms' rows, and returns the text and the storms in the order that they appear."""
     rows = {}
@@ -72,6 +86,7 @@ def as_csv(rng, storms, background):
                 "background": spell(rng, storm.background)
                 if storm.background != background and hour in [marked_hour, rng.randrange(4)]
                 else "",
+                "loss": spell(rng, storm.loss) if storm.loss is not None and hour in [marked_hour, 2] else "",
                 "gauge": "12",
             }
             for hour, (depth, reading) in enumerate(zip(storm.rain, storm.flow))
@@ -80,6 +95,8 @@ def as_csv(rng, storms, background):
     columns = ["storm", "hour", "rain", "flow"] + rng.choice([[], ["gauge"]])
     if any(storm.background != background for storm in storms):
         columns.append("background")
+    if any(storm.loss is not None for storm in storms):
+        columns.append("loss")
     rng.shuffle(columns)
 
     turns = [storm.name for storm in storms for _ in storm.flow]
@@ -91,13 +108,16 @@ def as_csv(rng, storms, background):
     return rng.choice(["\n", "\r\n"]).join(lines), sorted(storms, key=lambda storm: turns.index(storm.name))
 
 
-def compare(features, seed):
+def compare(features, seed, method=None):
     """Runs one case, and returns all that the program printed."""
     rng = random.Random(f"{features} {seed}")
     truth = [amount(rng, low=1)] + [rng.choice([0, 1, 1]) * amount(rng) for _ in range(rng.randint(0, 5))]
     rng.shuffle(truth)
     background = amount(rng)
     storms = [make_storm(rng, name, features, background, truth) for name in "abc"[: rng.randint(1, 3)]]
+    if method:
+        for storm in storms:
+            add_losses(rng, storm, method)
     text, storms = as_csv(rng, storms, background)
 
     options = ["--background", spell(rng, background)]
@@ -115,9 +135,13 @@ def compare(features, seed):
     options += ["--predict", ",".join(spell(rng, depth) for depth in new_rain)] if new_rain else []
     options += [] if "decimals" in features else ["--fractions"]
 
+    new_loss = any_loss(rng, method) if method and new_rain and rng.random() < 0.3 else None
+    options += ["--losses", method] if method else []
+    options += [] if new_loss is None else ["--predict-loss", spell(rng, new_loss)]
+
     try:
         show = model.decimal if "decimals" in features else str
-        expected = (0, list(model.report(storms, background, volume, hours, new_rain, show)), "")
+        expected = (0, list(model.report(storms, background, volume, hours, new_rain, show, method, new_loss)), "")
     except model.Refusal as refusal:
         expected = (1, [], f"hydrograph: {refusal}\n")
 
@@ -127,14 +151,11 @@ def compare(features, seed):
     return run.stdout + run.stderr
 
 
-outputs = [
-    compare(features, seed)
-    for count in range(len(FEATURES) + 1)
-    for features in itertools.combinations(FEATURES, count)
-    for seed in range(4)
-]
-for outcome in OUTCOMES:
-    assert any(outcome in output for output in outputs), outcome
+mixes = [features for count in range(len(FEATURES) + 1) for features in itertools.combinations(FEATURES, count)]
+for method in [None] + METHODS:
+    outputs = [compare(features, seed, method) for features in mixes for seed in range(2 if method else 4)]
+    for outcome in OUTCOMES + (LOSS_OUTCOMES if method else []):
+        assert any(outcome in output for output in outputs), (method, outcome)
 
 # A report that can't be written isn't taken for a success.
 if os.path.exists("/dev/full"):
