@@ -1,6 +1,7 @@
 // Exact fractions of any size, and how they are read and written.
 import big { Integer, Nat }
 import system
+import ./ratios { equals, ratio, sum_of_all, sum_to }
 
 const decimal_places = 4
 
@@ -32,6 +33,8 @@ pub fn Fraction.over(self, divisor: Integer) -> Fraction {
 }
 
 pub fn Fraction.plus(self, other: Fraction) -> Fraction {
+  claim ratio(result) == ratios.plus(ratio(self), ratio(other))
+
   Fraction {
     numerator: @numerator.mul(other.denominator).add(other.numerator.mul(@denominator)),
     denominator: @denominator.mul(other.denominator),
@@ -39,27 +42,36 @@ pub fn Fraction.plus(self, other: Fraction) -> Fraction {
 }
 
 pub fn Fraction.minus(self, other: Fraction) -> Fraction {
+  claim ratio(result) == ratios.minus(ratio(self), ratio(other))
+
   @plus(Fraction { ..other, numerator: other.numerator.neg() })
 }
 
 pub fn Fraction.multiplied_by(self, other: Fraction) -> Fraction {
+  claim ratio(result) == ratios.times(ratio(self), ratio(other))
+
   @times(other.numerator).over(other.denominator)
 }
 
 pub fn Fraction.divided_by(self, other: Fraction) -> Fraction {
   require other.sign() > 0
+  claim equals(ratios.times(ratio(result), ratio(other)), ratio(self))
 
   @times(other.denominator).over(other.numerator)
 }
 
 // Returns how much more this fraction is than the other, or 0 if it's no more.
 pub fn Fraction.beyond(self, other: Fraction) -> Fraction {
+  claim ratio(result) == ratios.beyond(ratio(self), ratio(other))
+
   difference = @minus(other)
   if difference.sign() > 0 { difference } else { Fraction.whole(0) }
 }
 
 // Returns the same number in lowest terms.
 pub fn Fraction.reduced(self) -> Fraction {
+  claim equals(ratio(result), ratio(self))
+
   common = gcd(@numerator, @denominator)
   Fraction {
     numerator: divide_exactly(@numerator, common),
@@ -68,8 +80,17 @@ pub fn Fraction.reduced(self) -> Fraction {
 }
 
 pub fn add_up(terms: [Fraction]) -> Fraction {
+  claim equals(ratio(result), sum_of_all(terms))
+
   var sum = Fraction.whole(0)
-  for term in terms { sum = sum.plus(term).reduced() }
+  for at, term in terms {
+    invariant equals(ratio(sum), sum_to(terms, at))
+
+    spec before = sum
+    sum = sum.plus(term).reduced()
+    proof ratios.sum_goes_on(terms, at, ratio(before), ratio(sum))
+  }
+
   sum
 }
 

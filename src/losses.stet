@@ -1,8 +1,11 @@
 // Takes the losses out of gauge rain, so that the rest of the program only sees net rain.
 import big { Integer }
 import ./fractions { Fraction, add_up }
+import ./loss_rules { is_net, is_within }
 import ./net_rain { LossMethod, least_loss, net_rain }
+import ./ratios { equals, ratio, sum_of_all }
 import ./records { Record }
+import ./rules { is_rain }
 import ./runoff
 import ./study { Question, Refusal }
 
@@ -33,6 +36,8 @@ pub fn NoLastReading.message(self) -> Text {
 }
 
 fn loss_of(record: Record, question: Question, method: LossMethod) -> Loss {
+  proved require is_rain(record.rain)
+
   if record.loss is some(amount) { return Loss { amount } }
   first = record.rain.find_where(depth => not depth.numerator.is_zero())
     else return Loss { amount: Fraction.whole(0) }
@@ -48,7 +53,21 @@ fn loss_of(record: Record, question: Question, method: LossMethod) -> Loss {
   }
 }
 
+// The storm is that record less its loss. Its readings are the same, so a gap is still a gap.
+pub spec fn is_net_of(storm: NetStorm, record: Record, method: LossMethod) -> Bool {
+  storm.record.name == record.name
+    and storm.record.background == record.background
+    and storm.record.flow == record.flow
+    and is_net(storm.record.rain, record.rain, method, ratio(storm.loss.amount))
+    and is_within(storm.record.rain, record.rain)
+    and equals(ratio(storm.gauge_total), sum_of_all(record.rain))
+    and equals(ratio(storm.net_total), sum_of_all(storm.record.rain))
+}
+
 fn net_storm(record: Record, question: Question, method: LossMethod) -> NetStorm {
+  proved require is_rain(record.rain)
+  claim if succeeds { is_net_of(result, record, method) }
+
   loss = loss_of(record, question, method)
   rain = net_rain(record.rain, method, loss.amount)
   NetStorm {
@@ -74,6 +93,24 @@ pub fn take_out(
   method: LossMethod,
   asked_loss: Fraction?,
 ) -> Losses {
+  proved require is_rain(question.new_rain), every record in records { is_rain(record.rain) }
+
+  claim if succeeds {
+    result.method == method
+      and result.storms.size == records.size
+      and every at, record in records { is_net_of(result.storms[at], record, method) }
+  }
+
+  // Only the new rain changes in the question, and it loses what the report says.
+  claim if succeeds {
+    result.question == Question { ..question, new_rain: result.question.new_rain }
+      and is_net(result.question.new_rain, question.new_rain, method, ratio(result.predict_loss))
+      and is_within(result.question.new_rain, question.new_rain)
+      and is_rain(result.question.new_rain)
+  }
+
+  claim if succeeds and asked_loss is some(loss) { result.predict_loss == loss }
+
   storms = records.map(record => net_storm(record, question, method))
   wet_losses = storms.filter(storm => storm.net_total.sign() > 0).map(storm => storm.loss.amount)
   if wet_losses.is_empty() { fail Refusal.nothing_to_fit }

@@ -1,19 +1,38 @@
 // Turns gauge rain into net rain, and finds the loss that leaves a given depth of it.
 import ./fractions { Fraction, add_up }
+import ./loss_rules { is_net, is_within, net_in }
+import ./ratios {
+  Ratio, at_most, beyond, equals, equals_through, minus, order_through, plus, ratio, same_beyond,
+  sum_to, times, whole, zero,
+}
+import ./rules { is_rain }
+
+part proofs/net_rain
 
 // What a loss is: a depth off every hour, a depth off the first rain, or a share of every hour.
 pub type LossMethod = constant | initial | proportional
 
 pub fn LossMethod.allows(self, loss: Fraction) -> Bool {
+  claim result
+    == (at_most(zero(), ratio(loss))
+      and (self is not :proportional or at_most(ratio(loss), whole(1))))
+
   loss.sign() >= 0 and (self is not :proportional or loss.compare(Fraction.whole(1)) <= 0)
 }
 
 // The depths are in lowest terms, since their denominators set the size of every number in the fit.
 pub fn net_rain(rain: [Fraction], method: LossMethod, loss: Fraction) -> List<Fraction> {
   require method.allows(loss)
+  proved require is_rain(rain)
+  claim is_net(result, rain, method, ratio(loss))
+  claim is_within(result, rain)
 
   var net = List<Fraction>(), fallen = Fraction.whole(0)
-  for depth in rain {
+  for hour, depth in rain {
+    invariant net.size == hour
+      and every done in 0..hour { is_net_in(ratio(net[done]), rain, method, ratio(loss), done) }
+    invariant equals(ratio(fallen), sum_to(rain, hour))
+
     lost = match method {
       :constant => loss
       :initial => loss.beyond(fallen)
@@ -21,7 +40,11 @@ pub fn net_rain(rain: [Fraction], method: LossMethod, loss: Fraction) -> List<Fr
     }
 
     net.push(depth.beyond(lost).reduced())
+    proof hour_is_net(ratio(net[hour]), ratio(lost), ratio(fallen), rain, method, ratio(loss), hour)
+
+    spec before = fallen
     fallen = fallen.plus(depth).reduced()
+    proof ratios.sum_goes_on(rain, hour, ratio(before), ratio(fallen))
   }
 
   net
@@ -42,6 +65,7 @@ fn rate_of_loss(rain: [Fraction], method: LossMethod, net: [Fraction]) -> Fracti
 // only falls short if it dries up an hour.
 pub fn least_loss(rain: [Fraction], method: LossMethod, depth: Fraction) -> Fraction {
   require depth.sign() >= 0
+  proved require is_rain(rain)
 
   var loss = Fraction.whole(0)
   loop {

@@ -6,6 +6,8 @@ pub spec data Ratio { above: Int, below: Int } where below > 0
 
 pub spec fn zero() -> Ratio { Ratio { above: 0, below: 1 } }
 
+pub spec fn whole(number: Int) -> Ratio { Ratio { above: number, below: 1 } }
+
 pub spec fn ratio(fraction: Fraction) -> Ratio {
   Ratio { above: fraction.numerator.value(), below: fraction.denominator.value() }
 }
@@ -24,6 +26,15 @@ pub spec fn plus(a: Ratio, b: Ratio) -> Ratio {
   Ratio { above: a.above * b.below + b.above * a.below, below: a.below * b.below }
 }
 
+pub spec fn minus(a: Ratio, b: Ratio) -> Ratio {
+  Ratio { above: a.above * b.below - b.above * a.below, below: a.below * b.below }
+}
+
+// How much more `a` is than `b`, or zero if it's no more.
+pub spec fn beyond(a: Ratio, b: Ratio) -> Ratio {
+  if at_most(a, b) { zero() } else { minus(a, b) }
+}
+
 pub spec fn times(a: Ratio, b: Ratio) -> Ratio {
   Ratio { above: a.above * b.above, below: a.below * b.below }
 }
@@ -37,6 +48,14 @@ pub spec fn total(terms: [Ratio]) -> Ratio {
   last = terms.last() else return zero()
   plus(total(terms[..terms.size - 1]), last)
 }
+
+// The sum of the first `count` amounts.
+pub spec fn sum_to(amounts: [Fraction], count: Int) -> Ratio {
+  if not (0 < count <= amounts.size) { return zero() }
+  plus(sum_to(amounts, count - 1), ratio(amounts[count - 1]))
+}
+
+pub spec fn sum_of_all(amounts: [Fraction]) -> Ratio { sum_to(amounts, amounts.size) }
 
 // The ratio is `number / scale`.
 pub spec fn is_over(amount: Ratio, number: Int, scale: Int) -> Bool {
@@ -76,4 +95,57 @@ pub proof fn total_over(terms: [Ratio], numbers: [Int], scale: Int) {
     last = terms.size - 1
     total_over(terms[..last], numbers[..last], scale)
   }
+}
+
+// Equal ratios may be written differently, so it takes a lemma to put one in place of the other.
+pub proof fn equals_through(a: Ratio, b: Ratio, c: Ratio) {
+  require equals(a, b), equals(b, c)
+  claim equals(a, c)
+}
+
+pub proof fn order_through(a: Ratio, b: Ratio, c: Ratio) {
+  claim if at_most(a, b) and at_most(b, c) { at_most(a, c) }
+}
+
+pub proof fn same_order(a: Ratio, b: Ratio, c: Ratio, d: Ratio) {
+  require equals(a, c), equals(b, d)
+  claim at_most(a, b) == at_most(c, d)
+
+  order_through(c, a, b)
+  order_through(c, b, d)
+  order_through(a, c, d)
+  order_through(a, d, b)
+}
+
+pub proof fn plus_in_order(a: Ratio, b: Ratio, c: Ratio, d: Ratio) {
+  require at_most(a, c), at_most(b, d)
+  claim at_most(plus(a, b), plus(c, d))
+}
+
+pub proof fn same_plus(a: Ratio, b: Ratio, c: Ratio, d: Ratio) {
+  require equals(a, c), equals(b, d)
+  claim equals(plus(a, b), plus(c, d))
+  claim equals(minus(a, b), minus(c, d))
+}
+
+pub proof fn same_times(a: Ratio, b: Ratio, c: Ratio, d: Ratio) {
+  require equals(a, c), equals(b, d)
+  claim equals(times(a, b), times(c, d))
+}
+
+pub proof fn same_beyond(a: Ratio, b: Ratio, c: Ratio, d: Ratio) {
+  require equals(a, c), equals(b, d)
+  claim equals(beyond(a, b), beyond(c, d))
+
+  same_order(a, b, c, d)
+  same_plus(a, b, c, d)
+}
+
+pub proof fn sum_goes_on(amounts: [Fraction], at: Int, before: Ratio, after: Ratio) {
+  require 0 <= at < amounts.size, equals(before, sum_to(amounts, at))
+  require equals(after, plus(before, ratio(amounts[at])))
+  claim equals(after, sum_to(amounts, at + 1))
+
+  same_plus(before, ratio(amounts[at]), sum_to(amounts, at), ratio(amounts[at]))
+  equals_through(after, plus(before, ratio(amounts[at])), sum_to(amounts, at + 1))
 }

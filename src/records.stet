@@ -3,6 +3,7 @@ import csv
 import unicode
 import ./fractions { Fraction }
 import ./net_rain { LossMethod }
+import ./rules { is_rain }
 
 const required_columns: List<Text> = ["storm", "hour", "rain", "flow"]
 
@@ -72,6 +73,8 @@ fn parse_loss(text: Str, method: LossMethod) -> Fraction? {
 }
 
 fn parse_row(reader: csv.Reader, losses: LossMethod?) -> Row {
+  claim if succeeds { result.rain.numerator.value() >= 0 }
+
   storm = cell(reader, "storm")
   if storm.is_empty() { fail Mistake.no_name }
 
@@ -93,9 +96,12 @@ fn steady(earlier: Fraction?, given: Fraction?, mistake: Mistake) -> Fraction? {
 }
 
 // A storm whose rows are still being read.
-data Draft { record: Record, last_hour: Int? = none }
+type Draft { record: Record, last_hour: Int? = none }
+  claim is_rain(@record.rain)
 
 fn Draft.add(edit self, row: Row) {
+  proved require row.rain.numerator.value() >= 0
+
   // Rain and flow stay in step, and a gap keeps its place.
   claim if succeeds {
     @record.rain == old @record.rain + [row.rain] and @record.flow == old @record.flow + [row.flow]
@@ -117,6 +123,10 @@ fn Draft.add(edit self, row: Row) {
 // Returns the storms in the order that they first appear. Their losses are only read if there's a
 // method for them.
 pub fn parse(text: Str, losses: LossMethod? = none) -> List<Record> {
+  claim if succeeds {
+    every record in result { is_rain(record.rain) }
+  }
+
   var reader = csv.named_reader(text, ',')
   reader.rename_columns(name => unicode.trim(name).lower_ascii())
   for column in required_columns {
