@@ -1,9 +1,9 @@
 // Turns gauge rain into net rain, and finds the loss that leaves a given depth of it.
 import ./fractions { Fraction, add_up }
-import ./loss_rules { is_net, is_within, net_in }
+import ./loss_rules { is_least_loss, is_needed, is_net, is_within, net_in, net_to }
 import ./ratios {
-  Ratio, at_most, beyond, equals, equals_through, minus, order_through, plus, ratio, same_beyond,
-  sum_to, times, whole, zero,
+  Ratio, at_most, beyond, equals, equals_through, minus, order_through, plus, ratio, plus_in_order,
+  same_beyond, same_order, same_plus, same_times, sum_of_all, sum_to, times, whole, zero,
 }
 import ./rules { is_rain }
 
@@ -52,6 +52,8 @@ pub fn net_rain(rain: [Fraction], method: LossMethod, loss: Fraction) -> List<Fr
 
 // Returns the net rain that one more unit of loss takes away, at most.
 fn rate_of_loss(rain: [Fraction], method: LossMethod, net: [Fraction]) -> Fraction {
+  claim equals(ratio(result), rate_of(net, rain, method))
+
   match method {
     :constant => Fraction.whole(net.count(depth => depth.sign() > 0))
     :initial => Fraction.whole(1)
@@ -66,12 +68,35 @@ fn rate_of_loss(rain: [Fraction], method: LossMethod, net: [Fraction]) -> Fracti
 pub fn least_loss(rain: [Fraction], method: LossMethod, depth: Fraction) -> Fraction {
   require depth.sign() >= 0
   proved require is_rain(rain)
+  claim is_least_loss(ratio(result), rain, method, ratio(depth))
 
   var loss = Fraction.whole(0)
   loop {
+    invariant is_not_too_much(ratio(loss), rain, method, ratio(depth))
+
     net = net_rain(rain, method, loss)
-    excess = add_up(net).minus(depth)
-    if excess.sign() <= 0 { return loss }
-    loss = loss.plus(excess.divided_by(rate_of_loss(rain, method, net))).reduced()
+    left = add_up(net)
+    proof totals_agree(net, rain, method, ratio(loss), rain.size)
+    proof equals_through(ratio(left), sum_of_all(net), net_to(rain, method, ratio(loss), rain.size))
+    if left.compare(depth) <= 0 {
+      proof search_ends(ratio(loss), rain, method, ratio(depth), ratio(left))
+      return loss
+    }
+
+    rate = rate_of_loss(rain, method, net)
+    step = left.minus(depth).divided_by(rate)
+    spec before = loss
+    loss = loss.plus(step).reduced()
+    proof search_goes_on(
+      ratio(before),
+      ratio(step),
+      ratio(loss),
+      net,
+      rain,
+      method,
+      ratio(depth),
+      ratio(left),
+      ratio(rate),
+    )
   }
 }

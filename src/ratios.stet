@@ -122,6 +122,10 @@ pub proof fn plus_in_order(a: Ratio, b: Ratio, c: Ratio, d: Ratio) {
   claim at_most(plus(a, b), plus(c, d))
 }
 
+pub proof fn plus_regroups(a: Ratio, b: Ratio, c: Ratio, d: Ratio) {
+  claim plus(plus(a, b), plus(c, d)) == plus(plus(a, c), plus(b, d))
+}
+
 pub proof fn same_plus(a: Ratio, b: Ratio, c: Ratio, d: Ratio) {
   require equals(a, c), equals(b, d)
   claim equals(plus(a, b), plus(c, d))
