@@ -49,3 +49,60 @@ pub spec fn is_least_loss(loss: Ratio, rain: [Fraction], method: LossMethod, dep
     and equals(net_to(rain, method, loss, rain.size), depth)
     and is_needed(loss, rain, method, depth)
 }
+
+// The nearest hour before this one that has a reading, or -1.
+pub spec fn reading_before(flow: [Fraction?], hour: Int) -> Int {
+  if not (0 < hour <= flow.size) { return -1 }
+  if flow[hour - 1] is not none { hour - 1 } else { reading_before(flow, hour - 1) }
+}
+
+// The nearest hour after this one that has a reading, or the hour after the record.
+pub spec fn reading_after(flow: [Fraction?], hour: Int) -> Int {
+  if not (0 <= hour + 1 < flow.size) or flow[hour + 1] is not none { return hour + 1 }
+  reading_after(flow, hour + 1)
+}
+
+// In the hour before its first row, a storm is at its background.
+pub spec fn reading_in(flow: [Fraction?], background: Fraction, hour: Int) -> Ratio {
+  ratio(if 0 <= hour < flow.size { flow[hour] else background } else { background })
+}
+
+pub spec fn on_line(from: Ratio, to: Ratio, step: Int, steps: Int) -> Ratio {
+  if steps <= 0 { return from }
+  plus(from, times(minus(to, from), Ratio { above: step, below: steps }))
+}
+
+// The hour's reading, or else its place on the straight line between the readings on either side.
+pub spec fn bridged_in(flow: [Fraction?], background: Fraction, hour: Int) -> Ratio {
+  if 0 <= hour < flow.size and flow[hour] is some(reading) { return ratio(reading) }
+  before = reading_before(flow, hour)
+  after = reading_after(flow, hour)
+  on_line(
+    reading_in(flow, background, before),
+    reading_in(flow, background, after),
+    hour - before,
+    after - before,
+  )
+}
+
+// The sum of the flow less the background, over that many hours from `first` on.
+pub spec fn runoff_to(flow: [Fraction?], background: Fraction, first: Int, hours: Int) -> Ratio {
+  if hours <= 0 { return zero() }
+  rise = minus(bridged_in(flow, background, first + hours - 1), ratio(background))
+  plus(runoff_to(flow, background, first, hours - 1), rise)
+}
+
+// The last reading is further above the background than a tenth of this hour's, if it has one.
+pub spec fn ends_above_tenth(flow: [Fraction?], background: Fraction, hour: Int) -> Bool {
+  if not (0 <= hour < flow.size) { return true }
+  reading = flow[hour] else return true
+  last_rise = minus(reading_in(flow, background, flow.size - 1), ratio(background))
+  not at_most(last_rise, times(minus(ratio(reading), ratio(background)), Ratio {
+    above: 1,
+    below: 10,
+  }))
+}
+
+pub spec fn ends_high(flow: [Fraction?], background: Fraction, first: Int) -> Bool {
+  every hour in first..flow.size { ends_above_tenth(flow, background, hour) }
+}

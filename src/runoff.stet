@@ -1,6 +1,10 @@
 // Measures how much of a storm ran off, from its readings alone.
 import big { Integer }
 import ./fractions { Fraction, add_up }
+import ./loss_rules { bridged_in, on_line, reading_after, reading_before, reading_in, runoff_to }
+import ./ratios { equals, equals_through, minus, ratio, same_plus, sum_of_all, sum_to }
+
+part proofs/runoff
 
 // `total` is the sum of the flow less the background, and may be negative. `bridged` counts the
 // hours in that sum that have no reading.
@@ -8,6 +12,8 @@ pub data Runoff { total: Fraction, bridged: Size, ends_high: Bool }
 
 // Returns the level after `step` of the `steps` along a straight line.
 fn along(from: Fraction, to: Fraction, step: Int, steps: Int) -> Fraction {
+  claim equals(ratio(result), on_line(ratio(from), ratio(to), step, steps))
+
   from.times(Integer.from_int(steps - step))
     .plus(to.times(Integer.from_int(step)))
     .over(Integer.from_int(steps))
@@ -15,11 +21,26 @@ fn along(from: Fraction, to: Fraction, step: Int, steps: Int) -> Fraction {
 
 // Returns the flow in each hour up to the last reading, with a straight line across each gap.
 fn bridged_flow(flow: [Fraction?], background: Fraction) -> List<Fraction> {
+  claim result.size == reading_before(flow, flow.size) + 1
+  claim are_bridged(result, flow, background)
+
   var levels = List<Fraction>(), previous = background
   for hour, entry in flow {
+    invariant levels.size == reading_before(flow, hour) + 1 and levels.size <= hour
+    invariant every gap in levels.size..hour { flow[gap] is none }
+    invariant ratio(previous) == reading_in(flow, background, levels.size - 1)
+    invariant levels.size == 0 or flow[levels.size - 1] is not none
+    invariant are_bridged(levels, flow, background)
+
     reading = entry else continue
     steps = hour + 1 - levels.size
-    for step in 1..steps { levels.push(along(previous, reading, step, steps)) }
+    for step in 1..steps {
+      invariant levels.size == hour - steps + step and are_bridged(levels, flow, background)
+
+      proof gap_has_sides(flow, hour - steps, levels.size, hour)
+      levels.push(along(previous, reading, step, steps))
+    }
+
     levels.push(reading)
     previous = reading
   }
@@ -27,17 +48,51 @@ fn bridged_flow(flow: [Fraction?], background: Fraction) -> List<Fraction> {
   levels
 }
 
+fn ends_high(flow: [Fraction?], background: Fraction, first: Size, last: Fraction) -> Bool {
+  proved require ratio(last) == reading_in(flow, background, flow.size - 1)
+  claim result == loss_rules.ends_high(flow, background, first)
+
+  last_rise = last.minus(background)
+  for hour in first..flow.size {
+    invariant every done in first..hour { loss_rules.ends_above_tenth(flow, background, done) }
+
+    reading = flow[hour] else continue
+    is_above = last_rise.compare(reading.minus(background).over(Integer.from_int(10))) > 0
+    prove is_above == loss_rules.ends_above_tenth(flow, background, hour)
+    if not is_above { return false }
+  }
+
+  true
+}
+
 // Measures from the hour `first` on. Returns none without a last reading, since that gap has no
 // other side.
 pub fn measure(flow: [Fraction?], background: Fraction, first: Size) -> Runoff? {
   require first < flow.size
+  claim (result is none) == (flow[flow.size - 1] is none)
+  claim if result is some(runoff) {
+    equals(ratio(runoff.total), runoff_to(flow, background, first, flow.size - first))
+      and runoff.bridged == flow[first..].count(reading => reading is none)
+  }
+
+  claim if result is some(runoff) {
+    runoff.ends_high == loss_rules.ends_high(flow, background, first)
+  }
 
   last = try flow[flow.size - 1]
-  readings = flow[first..].filter_map(reading => reading)
-  tenfold_rise = last.minus(background).times(Integer.from_int(10))
+  levels = bridged_flow(flow, background)
+  rises = levels[first..].map(level => level.minus(background))
+  total = add_up(rises)
+  proof rises_add_up(rises, levels, flow, background, first, rises.size)
+  proof equals_through(
+    ratio(total),
+    sum_of_all(rises),
+    runoff_to(flow, background, first, rises.size),
+  )
+
   Runoff {
-    total: add_up(bridged_flow(flow, background)[first..].map(level => level.minus(background))),
+    total,
     bridged: flow[first..].count(reading => reading is none),
-    ends_high: readings.all(reading => tenfold_rise.compare(reading.minus(background)) > 0),
+    ends_high: ends_high(flow, background, first, last),
   }
 }

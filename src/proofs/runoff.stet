@@ -1,0 +1,45 @@
+part of runoff
+
+spec fn are_bridged(levels: [Fraction], flow: [Fraction?], background: Fraction) -> Bool {
+  every hour, level in levels { equals(ratio(level), bridged_in(flow, background, hour)) }
+}
+
+proof fn gap_has_sides(flow: [Fraction?], before: Int, hour: Int, after: Int) {
+  require -1 <= before < hour < after < flow.size
+  require before == -1 or flow[before] is not none, flow[after] is not none
+  require every gap in before + 1..after { flow[gap] is none }
+  claim reading_before(flow, hour) == before
+  claim reading_after(flow, hour) == after
+}
+
+proof fn rises_add_up(
+  rises: [Fraction],
+  levels: [Fraction],
+  flow: [Fraction?],
+  background: Fraction,
+  first: Int,
+  hours: Int,
+) {
+  require are_bridged(levels, flow, background),
+    first >= 0,
+    first + rises.size == levels.size,
+    0 <= hours <= rises.size
+  require every at, rise in rises {
+    ratio(rise) == minus(ratio(levels[first + at]), ratio(background))
+  }
+
+  claim equals(sum_to(rises, hours), runoff_to(flow, background, first, hours))
+
+  if hours > 0 {
+    last = hours - 1
+    level = bridged_in(flow, background, first + last)
+    rises_add_up(rises, levels, flow, background, first, last)
+    same_plus(ratio(levels[first + last]), ratio(background), level, ratio(background))
+    same_plus(
+      sum_to(rises, last),
+      ratio(rises[last]),
+      runoff_to(flow, background, first, last),
+      minus(level, ratio(background)),
+    )
+  }
+}
