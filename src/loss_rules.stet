@@ -4,6 +4,7 @@ import ./net_rain { LossMethod }
 import ./ratios {
   Ratio, at_most, beyond, equals, minus, plus, ratio, sum_of_all, sum_to, times, whole, zero,
 }
+import ./records { Record }
 import ./rules { depth_in }
 
 pub spec fn net_in(rain: [Fraction], method: LossMethod, loss: Ratio, hour: Int) -> Ratio {
@@ -105,4 +106,32 @@ pub spec fn ends_above_tenth(flow: [Fraction?], background: Fraction, hour: Int)
 
 pub spec fn ends_high(flow: [Fraction?], background: Fraction, first: Int) -> Bool {
   every hour in first..flow.size { ends_above_tenth(flow, background, hour) }
+}
+
+pub spec fn has_rain(record: Record) -> Bool {
+  any hour in 0..record.rain.size { rules.is_wet(record, hour) }
+}
+
+pub spec fn is_first_rain(record: Record, first: Int) -> Bool {
+  rules.is_wet(record, first) and every hour in 0..first { not rules.is_wet(record, hour) }
+}
+
+// The runoff from `first` to the last row, divided by the volume. A negative depth counts as 0.
+pub spec fn runoff_depth(
+  flow: [Fraction?],
+  background: Fraction,
+  first: Int,
+  volume: Fraction,
+) -> Ratio {
+  runoff = runoff_to(flow, background, first, flow.size - first)
+  if runoff.above <= 0 or volume.numerator.value() <= 0 { return zero() }
+  times(runoff, Ratio { above: volume.denominator.value(), below: volume.numerator.value() })
+}
+
+// The storm has rain, no given loss and a missing last reading.
+pub spec fn lacks_an_end(record: Record) -> Bool {
+  has_rain(record)
+    and record.loss is none
+    and record.flow.size > 0
+    and record.flow[record.flow.size - 1] is none
 }

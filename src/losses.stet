@@ -1,13 +1,18 @@
 // Takes the losses out of gauge rain, so that the rest of the program only sees net rain.
 import big { Integer }
 import ./fractions { Fraction, add_up }
-import ./loss_rules { is_net, is_within }
-import ./net_rain { LossMethod, least_loss, net_rain }
-import ./ratios { equals, ratio, sum_of_all }
+import ./loss_rules {
+  has_rain, is_first_rain, is_least_loss, is_net, is_within, lacks_an_end, net_to, runoff_depth,
+  runoff_to,
+}
+import ./net_rain { LossMethod, least_loss, net_rain, totals_agree }
+import ./ratios { Ratio, at_most, equals, equals_through, ratio, same_order, sum_of_all, zero }
 import ./records { Record }
 import ./rules { is_rain }
 import ./runoff
 import ./study { Question, Refusal }
+
+part proofs/losses
 
 // The defaults are for a storm that wasn't measured, since it has a given loss or no rain.
 pub data Loss {
@@ -35,20 +40,58 @@ pub fn NoLastReading.message(self) -> Text {
     + "give its loss in a loss column, or end its rows at a reading"
 }
 
+// The loss is the given one, or 0 without rain, or else the one that the storm's runoff depth
+// gives.
+pub spec fn is_loss_of(loss: Loss, record: Record, question: Question, method: LossMethod) -> Bool {
+  is_unmeasured = loss.bridged == 0 and not loss.exceeds_rain and not loss.ends_high
+  if record.loss is some(given) { return is_unmeasured and loss.amount == given }
+  if not has_rain(record) { return is_unmeasured and equals(ratio(loss.amount), zero()) }
+
+  background = record.background else question.background
+  any first in 0..record.flow.size {
+    depth = runoff_depth(record.flow, background, first, question.volume)
+    is_first_rain(record, first)
+      and is_least_loss(ratio(loss.amount), record.rain, method, depth)
+      and loss.bridged == record.flow[first..].count(reading => reading is none)
+      and loss.exceeds_rain == (not at_most(depth, sum_of_all(record.rain)))
+      and loss.ends_high == loss_rules.ends_high(record.flow, background, first)
+  }
+}
+
 fn loss_of(record: Record, question: Question, method: LossMethod) -> Loss {
   proved require is_rain(record.rain)
+  claim fails == lacks_an_end(record)
+  claim if succeeds { is_loss_of(result, record, question, method) }
 
   if record.loss is some(amount) { return Loss { amount } }
   first = record.rain.find_where(depth => not depth.numerator.is_zero())
     else return Loss { amount: Fraction.whole(0) }
 
-  measured = runoff.measure(record.flow, record.background else question.background, first)
+  prove is_first_rain(record, first)
+
+  background = record.background else question.background
+  measured = runoff.measure(record.flow, background, first)
     else fail NoLastReading { storm: record.name }
   depth = measured.total.divided_by(question.volume).beyond(Fraction.whole(0))
+  amount = least_loss(record.rain, method, depth)
+  gauge_total = add_up(record.rain)
+
+  spec true_depth = runoff_depth(record.flow, background, first, question.volume)
+  prove equals(ratio(depth), true_depth) by {
+    same_depth(
+      measured.total,
+      runoff_to(record.flow, background, first, record.flow.size - first),
+      question.volume,
+    )
+  }
+
+  proof same_least_loss(ratio(amount), record.rain, method, ratio(depth), true_depth)
+  proof same_order(ratio(depth), ratio(gauge_total), true_depth, sum_of_all(record.rain))
+
   Loss {
-    amount: least_loss(record.rain, method, depth),
+    amount,
     bridged: measured.bridged,
-    exceeds_rain: depth.compare(add_up(record.rain)) > 0,
+    exceeds_rain: depth.compare(gauge_total) > 0,
     ends_high: measured.ends_high,
   }
 }
@@ -64,12 +107,29 @@ pub spec fn is_net_of(storm: NetStorm, record: Record, method: LossMethod) -> Bo
     and equals(ratio(storm.net_total), sum_of_all(storm.record.rain))
 }
 
+// Unless its loss is given, a storm keeps exactly its runoff depth, if that much rain fell.
+pub spec fn is_balanced(net: [Fraction], record: Record, question: Question) -> Bool {
+  every first in 0..record.flow.size {
+    depth =
+      runoff_depth(record.flow, record.background else question.background, first, question.volume)
+    if record.loss is none
+        and is_first_rain(record, first)
+        and at_most(depth, sum_of_all(record.rain)) {
+      equals(sum_of_all(net), depth)
+    }
+  }
+}
+
 fn net_storm(record: Record, question: Question, method: LossMethod) -> NetStorm {
   proved require is_rain(record.rain)
+  claim fails == lacks_an_end(record)
   claim if succeeds { is_net_of(result, record, method) }
+  claim if succeeds { is_loss_of(result.loss, record, question, method) }
+  claim if succeeds { is_balanced(result.record.rain, record, question) }
 
   loss = loss_of(record, question, method)
   rain = net_rain(record.rain, method, loss.amount)
+  proof loss_balances(rain, loss, record, question, method)
   NetStorm {
     record: Record { ..record, rain },
     gauge_total: add_up(record.rain),
@@ -100,6 +160,16 @@ pub fn take_out(
       and result.storms.size == records.size
       and every at, record in records { is_net_of(result.storms[at], record, method) }
   }
+
+  claim if succeeds {
+    every at, record in records { is_loss_of(result.storms[at].loss, record, question, method) }
+  }
+
+  claim if succeeds {
+    every at, record in records { is_balanced(result.storms[at].record.rain, record, question) }
+  }
+
+  claim (fails NoLastReading) == any record in records { lacks_an_end(record) }
 
   // Only the new rain changes in the question, and it loses what the report says.
   claim if succeeds {
