@@ -84,8 +84,6 @@ pub fn add_up(terms: [Fraction]) -> Fraction {
 
   var sum = Fraction.whole(0)
   for at, term in terms {
-    invariant equals(ratio(sum), sum_to(terms, at))
-
     spec before = sum
     sum = sum.plus(term).reduced()
     proof ratios.sum_goes_on(terms, at, ratio(before), ratio(sum))

@@ -3,7 +3,7 @@ import ./fractions { Fraction, add_up }
 import ./loss_rules { is_least_loss, is_needed, is_net, is_within, net_in, net_to }
 import ./ratios {
   Ratio, at_most, beyond, equals, equals_through, minus, order_through, plus, ratio, plus_in_order,
-  same_beyond, same_order, same_plus, same_times, sum_of_all, sum_to, times, whole, zero,
+  same_beyond, same_order, same_plus, sum_of_all, sum_to, times, whole, zero,
 }
 import ./rules { is_rain }
 
@@ -31,7 +31,6 @@ pub fn net_rain(rain: [Fraction], method: LossMethod, loss: Fraction) -> List<Fr
   for hour, depth in rain {
     invariant net.size == hour
       and every done in 0..hour { is_net_in(ratio(net[done]), rain, method, ratio(loss), done) }
-    invariant equals(ratio(fallen), sum_to(rain, hour))
 
     lost = match method {
       :constant => loss

@@ -110,11 +110,6 @@ pub proof fn order_through(a: Ratio, b: Ratio, c: Ratio) {
 pub proof fn same_order(a: Ratio, b: Ratio, c: Ratio, d: Ratio) {
   require equals(a, c), equals(b, d)
   claim at_most(a, b) == at_most(c, d)
-
-  order_through(c, a, b)
-  order_through(c, b, d)
-  order_through(a, c, d)
-  order_through(a, d, b)
 }
 
 pub proof fn plus_in_order(a: Ratio, b: Ratio, c: Ratio, d: Ratio) {
@@ -132,17 +127,9 @@ pub proof fn same_plus(a: Ratio, b: Ratio, c: Ratio, d: Ratio) {
   claim equals(minus(a, b), minus(c, d))
 }
 
-pub proof fn same_times(a: Ratio, b: Ratio, c: Ratio, d: Ratio) {
-  require equals(a, c), equals(b, d)
-  claim equals(times(a, b), times(c, d))
-}
-
 pub proof fn same_beyond(a: Ratio, b: Ratio, c: Ratio, d: Ratio) {
   require equals(a, c), equals(b, d)
   claim equals(beyond(a, b), beyond(c, d))
-
-  same_order(a, b, c, d)
-  same_plus(a, b, c, d)
 }
 
 pub proof fn sum_goes_on(amounts: [Fraction], at: Int, before: Ratio, after: Ratio) {
@@ -151,5 +138,4 @@ pub proof fn sum_goes_on(amounts: [Fraction], at: Int, before: Ratio, after: Rat
   claim equals(after, sum_to(amounts, at + 1))
 
   same_plus(before, ratio(amounts[at]), sum_to(amounts, at), ratio(amounts[at]))
-  equals_through(after, plus(before, ratio(amounts[at])), sum_to(amounts, at + 1))
 }

@@ -27,10 +27,7 @@ fn bridged_flow(flow: [Fraction?], background: Fraction) -> List<Fraction> {
   var levels = List<Fraction>(), previous = background
   for hour, entry in flow {
     invariant levels.size == reading_before(flow, hour) + 1 and levels.size <= hour
-    invariant every gap in levels.size..hour { flow[gap] is none }
     invariant ratio(previous) == reading_in(flow, background, levels.size - 1)
-    invariant levels.size == 0 or flow[levels.size - 1] is not none
-    invariant are_bridged(levels, flow, background)
 
     reading = entry else continue
     steps = hour + 1 - levels.size

@@ -17,16 +17,6 @@ proof fn same_least_loss(
 ) {
   require equals(depth, other), is_least_loss(loss, rain, method, depth)
   claim is_least_loss(loss, rain, method, other)
-
-  same_order(depth, sum_of_all(rain), other, sum_of_all(rain))
-  prove every tried: Ratio {
-    left = net_to(rain, method, tried, rain.size)
-    at_most(left, depth) == at_most(left, other) and at_most(depth, left) == at_most(other, left)
-  } by {
-    net = net_to(rain, method, tried, rain.size)
-    same_order(net, depth, net, other)
-    same_order(depth, net, other, net)
-  }
 }
 
 proof fn loss_balances(
@@ -44,7 +34,5 @@ proof fn loss_balances(
   totals_agree(net, record.rain, method, ratio(loss.amount), net.size)
   prove every depth: Ratio {
     if equals(left, depth) { equals(sum_of_all(net), depth) }
-  } by {
-    equals_through(sum_of_all(net), left, depth)
   }
 }

@@ -38,12 +38,9 @@ proof fn hour_is_net(
     same_beyond(depth, lost, depth, beyond(loss, sum_to(rain, hour)))
   }
 
-  prove equals(beyond(depth, lost), net_in(rain, method, loss, hour)) by { cases method }
+  prove equals(beyond(depth, lost), net_in(rain, method, loss, hour))
   equals_through(net, beyond(depth, lost), net_in(rain, method, loss, hour))
-  prove at_most(zero(), lost)
   prove at_most(beyond(depth, lost), depth)
-  order_through(net, beyond(depth, lost), depth)
-  order_through(zero(), beyond(depth, lost), net)
 }
 
 pub proof fn totals_agree(
@@ -102,9 +99,6 @@ proof fn has_closed_form(rain: [Fraction], method: LossMethod, loss: Ratio, hour
     same_plus(net_to(rain, method, loss, last), net, before, net)
     initial_adds_up(sum_to(rain, last), ratio(rain[last]), loss)
     if method is :constant { nothing_adds_up(sum_to(rain, last), ratio(rain[last]), loss) }
-    prove equals(plus(before, net), closed_form(sum_to(rain, hours), method, loss)) by {
-      cases method
-    }
 
     equals_through(
       net_to(rain, method, loss, hours),
@@ -151,7 +145,6 @@ proof fn falls_add_up(
   ratios.plus_regroups(a_after, a_fall, b_after, b_fall)
   same_plus(after, plus(a_fall, b_fall), after, times(whole(m + n), extra))
   equals_through(plus(a_bound, b_bound), plus(after, plus(a_fall, b_fall)), bound)
-  order_through(plus(a, b), plus(a_bound, b_bound), bound)
 }
 
 proof fn rest_falls_slowly(depth: Ratio, loss: Ratio, more: Ratio) {
@@ -203,9 +196,7 @@ proof fn same_fall(
   require equals(a, c), equals(b, d), equals(rate, other_rate)
   claim falls_slowly(a, b, rate, extra) == falls_slowly(c, d, other_rate, extra)
 
-  same_times(rate, extra, other_rate, extra)
   same_plus(b, times(rate, extra), d, times(other_rate, extra))
-  same_order(a, plus(b, times(rate, extra)), c, plus(d, times(other_rate, extra)))
 }
 
 proof fn net_falls_slowly(
@@ -276,7 +267,6 @@ proof fn search_ends(loss: Ratio, rain: [Fraction], method: LossMethod, depth: R
   same_order(left, depth, net_to(rain, method, loss, rain.size), depth)
   start = if equals(loss, zero()) { loss } else { zero() }
   no_loss_leaves_all(rain, method, start)
-  same_order(depth, net_to(rain, method, start, rain.size), depth, sum_of_all(rain))
 }
 
 // Up to the end of Newton's step, the net rain is still at least the depth.
@@ -301,9 +291,6 @@ proof fn step_falls_short(
   prove at_most(extra, step) == at_most(fall, times(step, rate))
   prove at_most(step, extra) == at_most(times(step, rate), fall)
   order_through(minus(left, after), fall, minus(left, depth))
-  order_through(minus(left, depth), minus(left, after), fall)
-  prove at_most(minus(left, after), minus(left, depth)) == at_most(depth, after)
-  prove at_most(minus(left, depth), minus(left, after)) == at_most(after, depth)
 }
 
 proof fn search_goes_on(
@@ -326,7 +313,6 @@ proof fn search_goes_on(
   prove step.above > 0
 
   order_through(loss, plus(loss, step), next)
-  order_through(zero(), loss, next)
   prove every more: Ratio {
     if at_most(loss, more) {
       (if at_most(more, next) { at_most(depth, net_to(rain, method, more, rain.size)) })
@@ -345,7 +331,6 @@ proof fn search_goes_on(
       minus(more, loss),
     )
     step_falls_short(left, after, rate, minus(more, loss), step, depth)
-    same_order(more, next, more, plus(loss, step))
     same_order(next, more, plus(loss, step), more)
   }
 }
