@@ -43,9 +43,10 @@ Give a CSV file, or `-` for standard input, with a row for every hour of every s
 |-|-|
 | `storm` | the storm's name |
 | `hour` | a whole number, which goes up by one within a storm |
-| `rain` | the rain that runs off, after losses; 0 for a dry hour |
+| `rain` | the rain that runs off, or gauge rain with `--losses`; 0 for a dry hour |
 | `flow` | the river's flow, background included; blank or `NA` if the reading is missing |
 | `background` | optional: this storm's own background flow |
+| `loss` | optional, and only read with `--losses`: this storm's loss, which is then not found |
 
 Each name is a record of its own, with no runoff from any other. So if rain falls while an earlier
 storm is still running off, give both storms one name, and the fit will separate them.
@@ -58,6 +59,8 @@ storm is still running off, give both storms one name, and the fit will separate
 | `--volume SUM` | that volume in any units, as the sum of the response's flows; 1 without either option |
 | `--hours N` | the response's length; by default, the longest stretch from an hour of rain through the dry hours after it |
 | `-p`, `--predict RAIN` | hourly rain to predict the flow for |
+| `--losses METHOD` | how to take the [losses](#losses) out of gauge rain: `constant`, `initial` or `proportional` |
+| `--predict-loss X` | the loss of the rain in `--predict`; by default, the median loss of the storms that have net rain |
 | `--fractions` | exact fractions, in place of four decimal places with `~` on what's rounded |
 
 Give `--hours` if the river never settles before more rain falls or the record ends, or if the records
@@ -73,10 +76,81 @@ Division is quick. On four cores, fitting twenty storms that disagree took 2 sec
 of 48 hours, 5 for 72 hours, 20 for 120 and 200 for 240. Rain with 17 digits takes about ten times
 as long as rain with one decimal place.
 
+## Losses
+Much of the rain in a gauge never runs off. With `--losses`, the `rain` column and `--predict` are
+gauge rain, and each storm has one loss that turns it into net rain. Everything else, including the
+default length and the limit on `--hours`, then works on net rain.
+
+| Method | The loss is |
+|-|-|
+| `constant` | a depth that comes off every hour, or all that falls if that's less |
+| `initial` | a depth that comes off the storm's first rain, over as many hours as it takes |
+| `proportional` | a share, from 0 to 1, that comes off every hour |
+
+A storm's runoff depth is the sum of its flow less its background, from its first gauge rain to its
+last row, divided by the volume. Its loss is the least that leaves exactly that depth of net rain, or 0
+if more ran off than fell.
+
+    tmp/hydrograph examples/gauge.csv -b 5 --area 36 --losses constant --predict 3.5,1,3
+
+prints
+
+    Fit: exact, by polynomial division.
+
+    Losses (constant)
+    storm    rain     net    loss  bridged
+    March  5.5000  3.0000  1.0000        0
+    June   9.2000  4.0000  2.0000        0
+
+    Response to one unit of rain (volume 10.0000)
+    hour    flow
+       0  1.0000
+       1  4.0000
+       2  3.0000
+       3  2.0000
+       4  0.0000
+
+    Leftover error (total 0.0000)
+    storm  background  readings  missing   error
+    March      5.0000         6        0  0.0000
+    June       5.0000         7        0  0.0000
+
+    Predicted flow, with the background (loss 1.5000)
+    hour     flow
+       0   7.0000
+       1  13.0000
+       2  12.5000
+       3  15.0000
+       4   9.5000
+       5   8.0000
+       6   5.0000
+
+A loss is only as good as that sum:
+- **A gap** is bridged by a straight line between the readings on either side, and `bridged` counts
+  those hours. A gap over the peak cuts it off, so the loss comes out too large. One in the tail, where
+  the flow curves below the line, makes it too small. The bridge is only for the sum, and is never fitted.
+- **A missing last reading** can't be bridged, so the records are refused. Give that storm's loss in
+  the `loss` column, or end its rows at a reading.
+- **A short record** leaves out the runoff that was still to come, so its loss comes out too large.
+  There's a note if the last reading is further above the background than a tenth of the greatest
+  rise. A long, low tail can be cut off without one.
+- **A volume or background that's too large** also makes the losses too large, and there may be no
+  note, since the net rain is made to match the runoff.
+
+Losses are quick to find, but the fit is slower when the net rain has long fractions. On four cores,
+twenty storms that disagree took:
+
+| Response | Net rain given | `initial` | `constant` | `proportional` |
+|-|-|-|-|-|
+| 48 hours | 1 s | 1 s | 2 s | 10 s |
+| 72 hours | 3 s | 4 s | 12 s | 60 s |
+
 ## What's proved and what's tested
 The proofs start from the records as they were read, and end at the exact fractions that the report
 is given, all in your own units. They're the claims of `study` in [src/study.stet](src/study.stet),
-in terms that [src/rules.stet](src/rules.stet) defines. They cover the runs that end without a panic.
+in terms that [src/rules.stet](src/rules.stet) defines. Those on losses are the claims of `take_out` in
+[src/losses.stet](src/losses.stet), in the terms of [src/loss_rules.stet](src/loss_rules.stet). With
+`--losses`, the claims of `study` are about the net rain. They all cover the runs that end without a panic.
 
 **Proved:**
 - A fit is called exact if, and only if, it reproduces every reading, and just then the total error
@@ -91,6 +165,15 @@ in terms that [src/rules.stet](src/rules.stet) defines. They cover the runs that
   hour with rain and some record is long enough. The response is as long as `--hours` says.
 - Without `--hours`, one reading during or after rain is enough not to be refused, and the response
   lasts through every dry spell that follows rain.
+- Net rain is the gauge rain less the loss, as its method says, and in every hour it's between 0 and the
+  gauge rain. The same goes for the rain in `--predict`. A storm's readings are left as they were, so
+  a bridged one is still missing.
+- A given loss is the one that's used. Any other is the least that leaves exactly the storm's runoff
+  depth, with gaps bridged as above, or 0 if there's no rain or the depth is more than the rain.
+- A storm's totals of gauge and net rain, its count of bridged hours, and whether it ran off more than
+  its rain or ends high, are right.
+- Records are refused for a missing last reading if, and only if, a storm has one, with rain and no
+  given loss.
 - Single steps on the way in: reading an amount never gives a negative one, reading a cell gives no
   number if it's marked as missing, adding a row keeps its rain and flow in step, and the volume from
   `--area` is the area divided by 3.6.
@@ -110,10 +193,13 @@ If one of those checks failed, the program would panic and print no response.
 - the rest of reading the records and options: how those steps are put together, the value of a
   number, and which storm a row belongs to
 - that the default length is no longer than it has to be, and the refusals in other cases
+- that the search for a loss ends, the median loss, that storms with net rain aren't refused for having
+  none, and that `main` passes the net rain on to `study`
 - the report: that it shows the fractions it's given, how it rounds them, its notes and its reason
   why division didn't work
 
 [test/model.py](test/model.py) is a plain version of the command in Python, with a search of its own.
 The built program has to give its whole report on 1,024 cases that mix the options and kinds of
-record, and its ties for responses of up to 12 hours. Responses of 72 hours are audited without it.
+record, on 512 more for each method of losses, and its ties for responses of up to 12 hours. Responses of 72 hours are audited without it.
 [test/pace.py](test/pace.py) checks that a wrong volume or background doesn't slow the fit much.
+[test/gauge.py](test/gauge.py) checks that twenty storms' gauge rain gives the same fit as their net rain.
