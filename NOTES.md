@@ -45,7 +45,8 @@ None.
 - Spaces of any kind around a cell are ignored. Otherwise storms' names have to match exactly, so
   `May` and `may` are two storms.
 - An amount has no sign, so `-0.0` and `+1` are refused. So is an hour that's written as `1.0`.
-- A control character in a storm's name, such as a line break, is printed as �.
+- A control character in a storm's name, such as a line break, is printed as � in the report, and
+  escaped in a refusal.
 - An exponent has to be between -999 and 999. Decimals are rounded half to even.
 - The report has a note for a tie, for hours of the response that no reading covers, and for runoff
   that's over twice or under half of the model's.
