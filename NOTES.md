@@ -1,7 +1,10 @@
 # Notes
 
 ## Open questions
-None.
+- **What does `--smooth` do at the ends of the response?** The ticket doesn't say what comes before
+  the first hour or after the last, and both have no flow in all of its cases. Counting 0 there would
+  lose a quarter of their flow, against rule 2. So each end keeps that quarter: 4, 8, 4 becomes
+  5, 6, 5, and not 4, 6, 4.
 
 ## Rules that must always hold
 1. The response is never negative.
@@ -20,6 +23,9 @@ None.
 11. Where a loss is found and the runoff depth is between 0 and the storm's rain, the net rain adds up
     to exactly that depth.
 12. Without `--losses`, no loss is read, taken out or reported.
+13. Rules 1, 2, 4 and 6 hold of the smoothed response too, with its own errors and prediction. Rules
+    3, 5 and 7 are about the fitted one.
+14. `--smooth` only adds its columns. Without it, nothing is smoothed or reported as smoothed.
 
 ## Other rules
 - Storms with different names never overlap. Runoff that's left from one counts as the next one's,
@@ -71,3 +77,13 @@ None.
 - Two notes follow the others: for storms that ran off more than their rain, and for those that end
   high. A storm ends high if its last reading is further above its background than a tenth of the
   greatest such rise from its first gauge rain on. A bridged hour isn't such a rise.
+
+### With `--smooth`
+- Each hour's smoothed flow is a quarter of the fitted flow in the hour before, half of its own and a
+  quarter of that in the hour after. The first and last hours stand in for their own missing
+  neighbors, so a response of one hour is unchanged.
+- The response is smoothed once, in exact fractions, and keeps its hours. In a tie, it's the earliest
+  that's smoothed.
+- The response, the leftover errors and the prediction each gain a last column, `smoothed`, which comes
+  after any `latest`. With `--losses`, its errors and prediction are from the net rain.
+- The lines on the fit, the notes and the total error speak of the fitted response.
