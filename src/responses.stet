@@ -58,6 +58,22 @@ pub fn Response.new(take flows: Series, volume: Fraction) -> Response {
   Response { flows, volume }
 }
 
+// Each hour keeps half of its flow, and gives a quarter to the hour on either side. The first and
+// last hours keep the quarter that has nowhere to go, so that no volume is lost.
+pub fn Response.smoothed(self) -> Response {
+  flows = @flows.numerators
+  last = flows.size - 1
+  numerators = List.filled_by(
+    flows.size,
+    hour => flows[max(hour - 1, 0)].add(flows[hour].mul_int(2)).add(flows[min(hour + 1, last)]),
+  )
+
+  Response {
+    flows: Series { numerators, denominator: @flows.denominator.mul_int(4) },
+    volume: @volume,
+  }
+}
+
 pub spec fn weighed(weights: [Int], flows: Series) -> Int {
   range_list(0, flows.numerators.size)
     .sum(lag => (weights.get(lag) else 0) * flows.numerators[lag].value())
