@@ -4,7 +4,7 @@ import ./fitting { Fit, settles }
 import ./fractions { Fraction }
 import ./ratios { equals, ratio, ratio_at }
 import ./records { Record }
-import ./responses { carries, is_nonnegative }
+import ./responses { Response, carries, is_nonnegative }
 import ./rules
 import ./scaling { amounts_in, common_scale, is_scaled_storm, scaled, scaled_storms }
 import ./series { Series }
@@ -20,6 +20,7 @@ pub data Question {
   volume: Fraction,
   hours: Hours? = none,
   new_rain: List<Fraction> = [],
+  smooth: Bool = false,
 }
 
 pub data Leftover {
@@ -34,6 +35,10 @@ pub data Leftover {
 // which suggests that the volume is in the wrong units.
 pub type Balance = far_less | similar | far_more
 
+// The smoothed response, the error that it leaves in each storm, and its prediction for any new
+// rain.
+pub data Smoothed { response: Response, leftovers: List<Leftover>, prediction: Series? }
+
 pub data Findings {
   fit: Fit,
   leftovers: List<Leftover>,
@@ -41,6 +46,7 @@ pub data Findings {
   balance: Balance,
   unseen_hours: List<Int>,    // the hours of the response that no reading depends on
   predictions: List<Series>,  // one for each of `fit.candidates()`, if there's new rain
+  smoothed: Smoothed?,        // if the question asks for it
 }
 
 pub type Refusal = nothing_to_fit | too_long(longest: Int)
@@ -145,6 +151,15 @@ fn leftover(record: Record, storm: Storm, scale: Integer, response: Series) -> L
     missing: record.flow.count(flow => flow is none),
     error: storm.error(response).over(scale),
   }
+}
+
+fn leftovers_for(
+  records: [Record],
+  storms: [Storm],
+  scale: Integer,
+  response: Series,
+) -> List<Leftover> {
+  List.filled_by(records.size, at => leftover(records[at], storms[at], scale, response))
 }
 
 pub fn study(records: [Record], question: Question) -> Findings {
@@ -257,14 +272,12 @@ pub fn study(records: [Record], question: Question) -> Findings {
 
   Findings {
     fit,
-    leftovers: List.filled_by(
-      records.size,
-      at => leftover(records[at], storms[at], scale, response),
-    ),
+    leftovers: leftovers_for(records, storms, scale, response),
     total_error: total_error(storms, response).over(scale),
     balance: balance_of(storms, response),
     unseen_hours,
     predictions: predictions_for(question, fit, scale),
+    smoothed: smoothed_for(question, fit.response, records, storms, scale),
   }
 }
 
@@ -310,4 +323,25 @@ fn predictions_for(question: Question, fit: Fit, scale: Integer) -> List<Series>
 
   if question.new_rain.is_empty() { return [] }
   fit.candidates().map(response => prediction(question, response, scale))
+}
+
+fn smoothed_for(
+  question: Question,
+  fitted: Response,
+  records: [Record],
+  storms: [Storm],
+  scale: Integer,
+) -> Smoothed? {
+  if not question.smooth { return none }
+
+  response = fitted.smoothed()
+  Smoothed {
+    response,
+    leftovers: leftovers_for(records, storms, scale, response.flows),
+    prediction: if question.new_rain.is_empty() {
+      none
+    } else {
+      prediction(question, response.flows, scale)
+    },
+  }
 }

@@ -64,3 +64,27 @@ test "runoff that's off by more than a factor of two is noticed" {
   expect studied("a,0,2,{each(1..=4)}", plain()).balance == :similar
   expect studied("a,0,2,4.1", plain()).balance == :far_more
 }
+
+test "the smoothed response has its own errors and prediction, and a gap adds no error" {
+  question = Question {
+    ..plain(),
+    background: number("0.5"),
+    new_rain: [number("1/7")],
+    smooth: true,
+  }
+
+  findings = studied("a,0,0.4,0.6 a,1,0,0.8 b,0,0.2,0.55 b,1,0,", question)
+  expect written(findings.fit.response.flows) == "1/4 3/4"
+  expect findings.fit.is_exact
+
+  smoothed = findings.smoothed else panic("it was asked for")
+  expect written(smoothed.response.flows) == "3/8 5/8"
+  expect smoothed.leftovers.map(left => left.error.exact_text()) == ["1/10", "1/40"]
+  expect smoothed.prediction.map(written) == "31/56 33/56"
+}
+
+test "nothing is smoothed or predicted unless it's asked for" {
+  expect studied("a,0,1,1", plain()).smoothed is none
+  expect studied("a,0,1,1", Question { ..plain(), smooth: true }).smoothed
+    is some(Smoothed { prediction: none, .. })
+}
