@@ -44,6 +44,7 @@ data Options {
   predict: RainPattern?,  // predict the flow for this hourly rain, such as 2,0,1.5
   losses: LossMethod?,  // read rain as gauge rain, and take out losses by this method
   predict_loss: Fraction?,  // the loss of the rain in --predict, if not the storms' median
+  smooth: Bool,  // also show a smoothed response, with its errors and its prediction
   fractions: Bool,  // print exact fractions in place of decimals
 }
   where area is none or volume is none, "give --area or --volume, but not both",
@@ -85,6 +86,7 @@ fn answer(options: Options, text: Str) -> Text {
     volume: options.unit_volume(),
     hours: options.hours,
     new_rain: options.predict?.depths else [],
+    smooth: options.smooth,
   }
 
   notation: Notation = if options.fractions { :fractions } else { :decimals }

@@ -90,16 +90,20 @@ fn loss_table(losses: Losses, notation: Notation) -> Text {
 }
 
 // The first series is for the chosen response, and a second is for its rival.
-fn flow_table(columns: [Series], notation: Notation) -> Text {
-  var heading: List<Text> = ["hour", "flow"]
-  if columns.size > 1 { heading.push("latest") }
+fn flow_table(fitted: [Series], smoothed: Series?, notation: Notation) -> Text {
+  var heading: List<Text> = ["hour", "flow"], columns = copy fitted
+  if fitted.size > 1 { heading.push("latest") }
+  if smoothed is some(flows) {
+    heading.push("smoothed")
+    columns.push(flows)
+  }
 
   var rows: List<List<Text>> = [heading]
   for hour in 0..columns[0].numerators.size {
     rows.push(["{hour}"] + columns.map(flows => notation.show(flows.at(hour))))
   }
 
-  unicode.format_table(rows, [:right, :right, :right])
+  unicode.format_table(rows, [:right, :right, :right, :right])
 }
 
 fn error_table(findings: Findings, notation: Notation) -> Text {
@@ -114,7 +118,12 @@ fn error_table(findings: Findings, notation: Notation) -> Text {
     ])
   }
 
-  unicode.format_table(rows, [:left, :right, :right, :right, :right])
+  if findings.smoothed is some(smoothed) {
+    rows[0].push("smoothed")
+    for at, left in smoothed.leftovers { rows[at + 1].push(notation.show(left.error)) }
+  }
+
+  unicode.format_table(rows, [:left, :right, :right, :right, :right, :right])
 }
 
 pub fn report(findings: Findings, losses: Losses?, notation: Notation) -> Text {
@@ -127,7 +136,7 @@ pub fn report(findings: Findings, losses: Losses?, notation: Notation) -> Text {
   }
 
   text += "\nResponse to one unit of rain (volume {notation.show(fit.response.volume)})\n"
-  text += flow_table(fit.candidates(), notation)
+  text += flow_table(fit.candidates(), findings.smoothed?.response.flows, notation)
   text += "\nLeftover error (total {notation.show(findings.total_error)})\n"
   text += error_table(findings, notation)
 
@@ -135,7 +144,7 @@ pub fn report(findings: Findings, losses: Losses?, notation: Notation) -> Text {
     text += "\nPredicted flow, with the background"
     if losses is some(taken) { text += " (loss {notation.show(taken.predict_loss)})" }
     text += "\n"
-    text += flow_table(findings.predictions, notation)
+    text += flow_table(findings.predictions, findings.smoothed?.prediction, notation)
   }
 
   text
