@@ -41,7 +41,7 @@ def run(storms, volume):
             depth = rain[hour] if hour < len(rain) else 0
             lines.append(f"{name},{hour},{depth},{'' if reading is None else reading}")
 
-    command = [os.environ["PROGRAM"], "-", "--fractions", f"--background={BACKGROUND}"]
+    command = [os.environ["PROGRAM"], "-", "--fractions", "--smooth", f"--background={BACKGROUND}"]
     command += [f"--volume={volume}", "--predict=" + ",".join(map(str, NEW_RAIN))]
     report = subprocess.check_output(command, input="\n".join(lines), text=True)
     verdict, *tables = report.split("\n\n")
@@ -59,10 +59,16 @@ def audit(seed, storm_count, wet_hours, hours, wrong_share):
     errors = [error(*storm, response) for storm in storms]
 
     assert len(response) == hours and min(response) >= 0 and sum(response) == sum(truth), seed
-    assert [Fraction(row[-1]) for row in error_rows] == errors, seed
+    assert [Fraction(row[4]) for row in error_rows] == errors, seed
     assert verdict.startswith("Fit: exact") == (sum(errors) == 0), seed
     assert sum(errors) <= sum(error(*storm, truth) for storm in storms), seed
     assert [Fraction(row[1]) for row in predicted_rows] == flows(NEW_RAIN, response), seed
+
+    smoothed = [Fraction(row[-1]) for row in response_rows]
+    assert min(smoothed) >= 0 and sum(smoothed) == sum(truth) and max(smoothed) <= max(response), seed
+    assert [Fraction(row[-1]) for row in error_rows] == [error(*storm, smoothed) for storm in storms], seed
+    assert sum(errors) <= sum(error(*storm, smoothed) for storm in storms), seed
+    assert [Fraction(row[-1]) for row in predicted_rows] == flows(NEW_RAIN, smoothed), seed
 
 
 for seed in range(140):

@@ -155,9 +155,18 @@ def predicted(rain, background, response):
     return [background + dot(rain_before(rain, hour, hours), response) for hour in range(len(rain) + hours - 1)]
 
 
+def smoothed(response):
+    """Shares out each hour's flow. A share that would fall outside the response stays where it was."""
+    flows = [Fraction(0)] * len(response)
+    for hour, flow in enumerate(response):
+        for to, share in [(hour - 1, Fraction(1, 4)), (hour, Fraction(1, 2)), (hour + 1, Fraction(1, 4))]:
+            flows[to if 0 <= to < len(flows) else hour] += share * flow
+    return flows
+
+
 def flow_table(columns, show):
-    yield "hour flow latest" if len(columns) > 1 else "hour flow"
-    for hour, flows in enumerate(zip(*columns)):
+    yield " ".join(["hour", *columns])
+    for hour, flows in enumerate(zip(*columns.values())):
         yield " ".join([str(hour), *map(show, flows)])
 
 
@@ -230,7 +239,7 @@ def take_out_losses(storms, method, volume, show):
     return net_storms, lines + ["", f"Losses ({method})", "storm rain net loss bridged"] + rows
 
 
-def report(storms, background, volume, asked_hours, new_rain, show, method=None, new_loss=None):
+def report(storms, background, volume, asked_hours, new_rain, show, method=None, new_loss=None, smooth=False):
     """Yields the report's lines, with one space between a table's columns."""
     storms, loss_lines = take_out_losses(storms, method, volume, show) if method else (storms, [])
     hours = response_hours(storms, asked_hours)
@@ -245,15 +254,20 @@ def report(storms, background, volume, asked_hours, new_rain, show, method=None,
     yield from notes(storms, responses)
     yield from loss_lines
 
+    columns = dict(zip(["flow", "latest"], responses))
+    if smooth:
+        columns["smoothed"] = smoothed(earliest)
+
     yield from ["", f"Response to one unit of rain (volume {show(volume)})"]
-    yield from flow_table(responses, show)
+    yield from flow_table(columns, show)
 
     yield from ["", f"Leftover error (total {show(error(storms, earliest))})"]
-    yield "storm background readings missing error"
+    yield "storm background readings missing error" + " smoothed" * smooth
     for storm in storms:
         missing = storm.flow.count(None)
         counts = f"{len(storm.flow) - missing} {missing}"
-        yield f"{storm.name} {show(storm.background)} {counts} {show(error([storm], earliest))}"
+        errors = " ".join(show(error([storm], flows)) for name, flows in columns.items() if name != "latest")
+        yield f"{storm.name} {show(storm.background)} {counts} {errors}"
 
     if new_rain:
         title = "Predicted flow, with the background"
@@ -264,4 +278,4 @@ def report(storms, background, volume, asked_hours, new_rain, show, method=None,
             title += f" (loss {show(new_loss)})"
 
         yield from ["", title]
-        yield from flow_table([predicted(new_rain, background, flows) for flows in responses], show)
+        yield from flow_table({name: predicted(new_rain, background, flows) for name, flows in columns.items()}, show)

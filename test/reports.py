@@ -16,7 +16,7 @@ MISSING_MARKS = ["", " ", "?", "-", "NA", "na", "n/a", "N/A", "NaN"]
 OUTCOMES = [
     "exact, by polynomial", "exact, by least", "approximate", "in a row", "remainder", "negative flow",
     "wrong volume", "equally well", "no reading covers", "over twice", "under half", "Predicted",
-    "~", "nothing to fit", "--hours can't",
+    "~", "nothing to fit", "--hours can't", "flow  smoothed", "latest  smoothed",
 ]
 LOSS_OUTCOMES = ["more than their rain", "still high", "last reading is missing", "(loss "]
 
@@ -109,7 +109,7 @@ def as_csv(rng, storms, background):
 
 
 def compare(features, seed, method=None):
-    """Runs one case, and returns all that the program printed."""
+    """Runs one case without --smooth and with it, and returns all that the program printed."""
     rng = random.Random(f"{features} {seed}")
     truth = [amount(rng, low=1)] + [rng.choice([0, 1, 1]) * amount(rng) for _ in range(rng.randint(0, 5))]
     rng.shuffle(truth)
@@ -139,16 +139,27 @@ def compare(features, seed, method=None):
     options += ["--losses", method] if method else []
     options += [] if new_loss is None else ["--predict-loss", spell(rng, new_loss)]
 
-    try:
-        show = model.decimal if "decimals" in features else str
-        expected = (0, list(model.report(storms, background, volume, hours, new_rain, show, method, new_loss)), "")
-    except model.Refusal as refusal:
-        expected = (1, [], f"hydrograph: {refusal}\n")
+    show = model.decimal if "decimals" in features else str
 
-    run = subprocess.run([os.environ["PROGRAM"], "-", *options], input=text, text=True, capture_output=True)
-    printed = (run.returncode, [" ".join(line.split()) for line in run.stdout.splitlines()], run.stderr)
-    assert printed == expected, f"\n{options}\n{text}\nprinted  {printed}\nexpected {expected}"
-    return run.stdout + run.stderr
+    def check(smooth):
+        try:
+            lines = model.report(storms, background, volume, hours, new_rain, show, method, new_loss, smooth)
+            expected = (0, list(lines), "")
+        except model.Refusal as refusal:
+            expected = (1, [], f"hydrograph: {refusal}\n")
+
+        arguments = options + ["--smooth"] * smooth
+        run = subprocess.run([os.environ["PROGRAM"], "-", *arguments], input=text, text=True, capture_output=True)
+        printed = (run.returncode, [" ".join(line.split()) for line in run.stdout.splitlines()], run.stderr)
+        assert printed == expected, f"\n{arguments}\n{text}\nprinted  {printed}\nexpected {expected}"
+        return run.stdout + run.stderr
+
+    plain, smoothed = check(False), check(True)
+
+    # --smooth only adds to the ends of lines, so even the spaces before that stay as they were.
+    for before, after in zip(plain.splitlines(), smoothed.splitlines(), strict=True):
+        assert after.startswith(before), f"\n{options}\n{text}\n{before}\n{after}"
+    return plain + smoothed
 
 
 mixes = [features for count in range(len(FEATURES) + 1) for features in itertools.combinations(FEATURES, count)]
