@@ -1,6 +1,11 @@
 // A unit hydrograph: the flow that one unit of rain adds in each hour, from the hour when it falls.
+import big { Integer }
 import ./fractions { Fraction, sign_follows_value }
+import ./ratios { equals, is_over, ratio_at }
+import ./rules
 import ./series { Series, sum_of }
+
+part proofs/responses
 
 pub spec fn is_nonnegative(flows: Series) -> Bool {
   every flow in flows.numerators { flow.value() >= 0 }
@@ -61,6 +66,9 @@ pub fn Response.new(take flows: Series, volume: Fraction) -> Response {
 // Each hour keeps half of its flow, and gives a quarter to the hour on either side. The first and
 // last hours keep the quarter that has nowhere to go, so that no volume is lost.
 pub fn Response.smoothed(self) -> Response {
+  claim rules.is_smoothed(result.flows, @flows)
+  claim result.volume == @volume
+
   flows = @flows.numerators
   last = flows.size - 1
   numerators = List.filled_by(
@@ -68,10 +76,10 @@ pub fn Response.smoothed(self) -> Response {
     hour => flows[max(hour - 1, 0)].add(flows[hour].mul_int(2)).add(flows[min(hour + 1, last)]),
   )
 
-  Response {
-    flows: Series { numerators, denominator: @flows.denominator.mul_int(4) },
-    volume: @volume,
-  }
+  smoothed = Series { numerators, denominator: @flows.denominator.mul_int(4) }
+  proof quarters_are_smoothed(smoothed, @flows)
+  proof volume_is_kept(smoothed.numerators, flows, flows.size)
+  Response { flows: smoothed, volume: @volume }
 }
 
 pub spec fn weighed(weights: [Int], flows: Series) -> Int {

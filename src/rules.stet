@@ -93,6 +93,23 @@ pub spec fn stays_above(flows: Series, background: Fraction) -> Bool {
   every hour in 0..flows.numerators.size { at_most(ratio(background), ratio_at(flows, hour)) }
 }
 
+// A quarter of the flow in the hour before, half of the hour's own and a quarter of that in the
+// hour after. The first and last hours stand in for their own missing neighbors.
+pub spec fn smoothed_flow(fitted: Series, hour: Int) -> Ratio {
+  quarter = Ratio { above: 1, below: 4 }
+  half = Ratio { above: 1, below: 2 }
+  own = ratio_at(fitted, hour)
+  earlier = if hour == 0 { own } else { ratio_at(fitted, hour - 1) }
+  later = if hour == fitted.numerators.size - 1 { own } else { ratio_at(fitted, hour + 1) }
+  plus(plus(times(quarter, earlier), times(half, own)), times(quarter, later))
+}
+
+pub spec fn is_smoothed(flows: Series, fitted: Series) -> Bool {
+  flows.numerators.size == fitted.numerators.size and every hour in 0..flows.numerators.size {
+    equals(ratio_at(flows, hour), smoothed_flow(fitted, hour))
+  }
+}
+
 pub spec fn is_rain(depths: [Fraction]) -> Bool {
   every depth in depths { depth.numerator.value() >= 0 }
 }

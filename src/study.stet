@@ -6,7 +6,9 @@ import ./ratios { equals, ratio, ratio_at }
 import ./records { Record }
 import ./responses { Response, carries, is_nonnegative }
 import ./rules
-import ./scaling { amounts_in, common_scale, is_scaled_storm, scaled, scaled_storms }
+import ./scaling {
+  amounts_in, are_scaled_storms, common_scale, is_scaled_storm, scaled, scaled_storms,
+}
 import ./series { Series }
 import ./storms { Storm, is_covered, is_read_after_rain, predict, rain_in, runoff, total_error }
 
@@ -153,12 +155,28 @@ fn leftover(record: Record, storm: Storm, scale: Integer, response: Series) -> L
   }
 }
 
+pub spec fn describes_all(
+  leftovers: [Leftover],
+  records: [Record],
+  background: Fraction,
+  response: Series,
+) -> Bool {
+  leftovers.size == records.size
+    and every at, record in records { describes(leftovers[at], record, background, response) }
+}
+
 fn leftovers_for(
   records: [Record],
   storms: [Storm],
   scale: Integer,
   response: Series,
 ) -> List<Leftover> {
+  claim every background: Fraction {
+    if are_scaled_storms(storms, records, background, scale) {
+      describes_all(result, records, background, response)
+    }
+  }
+
   List.filled_by(records.size, at => leftover(records[at], storms[at], scale, response))
 }
 
@@ -244,6 +262,22 @@ pub fn study(records: [Record], question: Question) -> Findings {
     every flows in result.predictions { rules.stays_above(flows, question.background) }
   }
 
+  // The fitted response is smoothed just when that's asked for, and the smoothed errors and
+  // prediction follow from the result.
+  claim if succeeds { (result.smoothed is not none) == question.smooth }
+  claim if succeeds and result.smoothed is some(smoothed) {
+    rules.is_smoothed(smoothed.response.flows, result.fit.response.flows)
+      and follows_from_response(smoothed, records, question)
+  }
+
+  // Smoothing neither loses water nor makes any, even at the ends, and rain still never lowers the
+  // river.
+  claim if succeeds and result.smoothed is some(smoothed) {
+    is_nonnegative(smoothed.response.flows)
+      and carries(smoothed.response.flows, question.volume)
+      and if smoothed.prediction is some(flows) { rules.stays_above(flows, question.background) }
+  }
+
   scale = common_scale(records.flat_map(amounts_in) + question.new_rain + [question.background])
   storms = scaled_storms(records, question.background, scale)
 
@@ -325,6 +359,21 @@ fn predictions_for(question: Question, fit: Fit, scale: Integer) -> List<Series>
   fit.candidates().map(response => prediction(question, response, scale))
 }
 
+// The errors are those that the smoothed response leaves. If there's new rain, the prediction is
+// its own too.
+pub spec fn follows_from_response(
+  smoothed: Smoothed,
+  records: [Record],
+  question: Question,
+) -> Bool {
+  response = smoothed.response.flows
+  describes_all(smoothed.leftovers, records, question.background, response)
+    and (smoothed.prediction is none) == (question.new_rain.size == 0)
+    and if smoothed.prediction is some(flows) {
+      rules.predicts(flows, question.new_rain, question.background, response)
+    }
+}
+
 fn smoothed_for(
   question: Question,
   fitted: Response,
@@ -332,6 +381,16 @@ fn smoothed_for(
   storms: [Storm],
   scale: Integer,
 ) -> Smoothed? {
+  proved require are_scaled_storms(storms, records, question.background, scale)
+  proved require rules.is_rain(question.new_rain)
+  claim (result is not none) == question.smooth
+  claim if result is some(smoothed) {
+    rules.is_smoothed(smoothed.response.flows, fitted.flows)
+      and smoothed.response.volume == fitted.volume
+      and follows_from_response(smoothed, records, question)
+      and if smoothed.prediction is some(flows) { rules.stays_above(flows, question.background) }
+  }
+
   if not question.smooth { return none }
 
   response = fitted.smoothed()
