@@ -404,3 +404,15 @@ fn smoothed_for(
     },
   }
 }
+
+// Asking for smoothing changes no refusal, and nothing else that's found.
+pub proof fn smoothing_only_adds(records: [Record], question: Question) {
+  require rules.is_rain(question.new_rain), question.smooth
+
+  spec plain = Question { ..question, smooth: false }
+  claim if study(records, plain) fails refusal { study(records, question) fails refusal }
+  claim if study(records, question) fails refusal { study(records, plain) fails refusal }
+  claim if study(records, plain) returns without and study(records, question) returns asked {
+    without == Findings { ..asked, smoothed: none }
+  }
+}
