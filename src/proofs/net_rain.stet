@@ -264,7 +264,6 @@ proof fn search_ends(loss: Ratio, rain: [Fraction], method: LossMethod, depth: R
   require equals(left, net_to(rain, method, loss, rain.size)), at_most(left, depth)
   claim is_least_loss(loss, rain, method, depth)
 
-  same_order(left, depth, net_to(rain, method, loss, rain.size), depth)
   start = if equals(loss, zero()) { loss } else { zero() }
   no_loss_leaves_all(rain, method, start)
 }
