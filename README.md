@@ -61,6 +61,7 @@ storm is still running off, give both storms one name, and the fit will separate
 | `-p`, `--predict RAIN` | hourly rain to predict the flow for |
 | `--losses METHOD` | how to take the [losses](#losses) out of gauge rain: `constant`, `initial` or `proportional` |
 | `--predict-loss X` | the loss of the rain in `--predict`; by default, the median loss of the storms that have net rain |
+| `--smooth` | a [smoothed](#smoothing) response, with its errors and its prediction, beside the fitted one |
 | `--fractions` | exact fractions, in place of four decimal places with `~` on what's rounded |
 
 Give `--hours` if the river never settles before more rain falls or the record ends, or if the records
@@ -145,12 +146,55 @@ twenty storms that disagree took:
 | 48 hours | 1 s | 1 s | 2 s | 10 s |
 | 72 hours | 3 s | 4 s | 12 s | 60 s |
 
+## Smoothing
+Noisy readings give a saw-toothed response. `--smooth` shows a smoothed one beside it, in which each
+hour's flow is a quarter of the fitted flow in the hour before, half of its own and a quarter of that in
+the hour after. So 0, 4, 8, 4, 0 becomes 1, 4, 6, 4, 1. The first and last hours keep the quarter that
+would fall outside the response, so it still carries exactly one unit of rain: 4, 8, 4 becomes 5, 6, 5.
+
+    tmp/hydrograph examples/storms.csv -b 5 --area 36 --smooth --predict 2,0,1.5
+
+prints
+
+    Fit: approximate, by least total absolute error.
+    Division didn't work: it leaves a remainder, so the readings disagree or the response is too short (see --hours).
+
+    Response to one unit of rain (volume 10.0000)
+    hour    flow  smoothed
+       0  1.0000    1.7500
+       1  4.0000    3.0000
+       2  3.0000    3.0000
+       3  2.0000    2.2500
+
+    Leftover error (total 0.8000)
+    storm    background  readings  missing   error  smoothed
+    March        5.0000         5        0  0.0000    4.5000
+    June         5.0000         5        1  0.0000    4.7500
+    October      5.0000         5        0  0.8000    4.0500
+
+    Predicted flow, with the background
+    hour     flow  smoothed
+       0   7.0000    8.5000
+       1  13.0000   11.0000
+       2  12.5000   13.6250
+       3  15.0000   14.0000
+       4   9.5000    9.5000
+       5   8.0000    8.3750
+
+**Smoothing lowers a sharp peak,** even a real one, so the smoothed prediction can understate a flood.
+Above, the response's peak falls from 4 to 3, and the predicted peak from 15 to 14. It also spreads
+flow an hour each way, so the river may seem to rise an hour early.
+
+The `smoothed` errors show what it costs. The lines on the fit, the notes and the total error still
+speak of the fitted response. In a tie, it's the earliest response that's smoothed.
+
 ## What's proved and what's tested
 The proofs start from the records as they were read, and end at the exact fractions that the report
-is given, all in your own units. They're the claims of `study` in [src/study.stet](src/study.stet),
-in terms that [src/rules.stet](src/rules.stet) defines. Those on losses are the claims of `take_out` in
-[src/losses.stet](src/losses.stet), in the terms of [src/loss_rules.stet](src/loss_rules.stet). With
-`--losses`, the claims of `study` are about the net rain. They all cover the runs that end without a panic.
+is given, all in your own units. They're the claims of `study` and `smoothing_only_adds` in
+[src/study.stet](src/study.stet), in terms that [src/rules.stet](src/rules.stet) defines. Those on losses
+are the claims of `take_out` in [src/losses.stet](src/losses.stet), in the terms of
+[src/loss_rules.stet](src/loss_rules.stet). With `--losses`, the claims of `study` are about the net rain.
+They all cover the runs that end without a panic.
 
 **Proved:**
 - A fit is called exact if, and only if, it reproduces every reading, and just then the total error
@@ -174,6 +218,11 @@ in terms that [src/rules.stet](src/rules.stet) defines. Those on losses are the 
   its rain or ends high, are right.
 - Records are refused for a missing last reading if, and only if, a storm has one, with rain and no
   given loss.
+- The smoothed response follows the rule above from the fitted one, or from the earliest in a tie, and
+  has the same hours. It's never negative, and carries exactly the given volume.
+- The smoothed errors and prediction follow from the smoothed response, just as the others do from the
+  fitted one. That prediction is never below the background either.
+- Smoothing is done just when it's asked for, and changes none of `study`'s refusals or other findings.
 - Single steps on the way in: reading an amount never gives a negative one, reading a cell gives no
   number if it's marked as missing, adding a row keeps its rain and flow in step, and the volume from
   `--area` is the area divided by 3.6.
@@ -196,10 +245,11 @@ If one of those checks failed, the program would panic and print no response.
 - that the search for a loss ends, the median loss, that storms with net rain aren't refused for having
   none, and that `main` passes the net rain on to `study`
 - the report: that it shows the fractions it's given, how it rounds them, its notes and its reason
-  why division didn't work
+  why division didn't work, and that `--smooth` only adds columns to it
 
 [test/model.py](test/model.py) is a plain version of the command in Python, with a search of its own.
 The built program has to give its whole report on 1,024 cases that mix the options and kinds of
-record, on 512 more for each method of losses, and its ties for responses of up to 12 hours. Responses of 72 hours are audited without it.
+record, and on 512 more for each method of losses, all with and without `--smooth`. It also has to give
+its ties for responses of up to 12 hours. Responses of 72 hours are audited without it.
 [test/pace.py](test/pace.py) checks that a wrong volume or background doesn't slow the fit much.
 [test/gauge.py](test/gauge.py) checks that twenty storms' gauge rain gives the same fit as their net rain.

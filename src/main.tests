@@ -688,3 +688,37 @@ test "smoothed numbers are marked when rounded, and a dry storm's error stays th
     expect run_on(rows, "-b 1 --hours 6 --smooth") == CommandResult { stdout: expected }
   })
 }
+
+test "the README's example of smoothing, whose ends keep their flow" with scenarios {
+  expected = """
+    Fit: approximate, by least total absolute error.
+    Division didn't work: it leaves a remainder, so the readings disagree or the response is too short (see --hours).
+
+    Response to one unit of rain (volume 10.0000)
+    hour    flow  smoothed
+       0  1.0000    1.7500
+       1  4.0000    3.0000
+       2  3.0000    3.0000
+       3  2.0000    2.2500
+
+    Leftover error (total 0.8000)
+    storm    background  readings  missing   error  smoothed
+    March        5.0000         5        0  0.0000    4.5000
+    June         5.0000         5        1  0.0000    4.7500
+    October      5.0000         5        0  0.8000    4.0500
+
+    Predicted flow, with the background
+    hour     flow  smoothed
+       0   7.0000    8.5000
+       1  13.0000   11.0000
+       2  12.5000   13.6250
+       3  15.0000   14.0000
+       4   9.5000    9.5000
+       5   8.0000    8.3750
+
+    """
+  with_tool(() => {
+    expect run_command("storms.csv -b 5 --area 36 --smooth --predict 2,0,1.5")
+      == CommandResult { stdout: expected }
+  })
+}
