@@ -190,42 +190,49 @@ speak of the fitted response. In a tie, it's the earliest response that's smooth
 
 ## What's proved and what's tested
 The proofs start from the records as they were read, and end at the exact fractions that the report
-is given, all in your own units. They're the claims of `study` and `smoothing_only_adds` in
-[src/study.stet](src/study.stet), in terms that [src/rules.stet](src/rules.stet) defines. Those on losses
-are the claims of `take_out` in [src/losses.stet](src/losses.stet), in the terms of
-[src/loss_rules.stet](src/loss_rules.stet). With `--losses`, the claims of `study` are about the net rain.
-They all cover the runs that end without a panic.
+is given, all in your own units. Reading the file and printing the report are mostly only tested, and
+nothing is proved about how long a run takes. With `--losses`, the rules on the fit and on smoothing
+are about the net rain.
 
-**Proved:**
-- A fit is called exact if, and only if, it reproduces every reading, and just then the total error
-  is zero.
+**Proved of the fit:**
+- A fit is called exact if, and only if, it reproduces every reading. Its total error is zero then,
+  and only then.
 - A storm's leftover error is the sum of the distances from its readings to the flow that its rain,
   its background and the response give. The total is the sum of those errors, and the counts of
   readings and missing ones are right.
 - A missing reading adds nothing to any error, including the one that's minimized.
-- A prediction is the background plus the response to each hour's rain, until all of it has run off.
-  It's never below the background. The same goes for the latest response's, in a tie.
-- Records aren't refused for having nothing to fit, or for `--hours`, if some reading was taken in an
-  hour with rain and some record is long enough. The response is as long as `--hours` says.
-- Without `--hours`, one reading during or after rain is enough not to be refused, and the response
-  lasts through every dry spell that follows rain.
+- A prediction is `--background` plus the response to each hour's rain, until all of it has run off.
+  It's never below `--background`. The same goes for the latest response's prediction, in a tie.
+- With `--hours`, the response has that length. The fit doesn't refuse the records if some reading was
+  taken in an hour with rain, and some record runs that long from its first rain.
+- Without `--hours`, the response lasts through every dry spell that follows rain. The fit doesn't
+  refuse the records if some reading was taken during or after rain.
+
+**Proved of `--losses`:**
 - Net rain is the gauge rain less the loss, as its method says, and in every hour it's between 0 and the
-  gauge rain. The same goes for the rain in `--predict`. A storm's readings are left as they were, so
-  a bridged one is still missing.
+  gauge rain. The same goes for the rain in `--predict`. A storm's totals of gauge and net rain are right.
+- A storm's readings are left as they were, so a bridged one is still missing.
 - A given loss is the one that's used. Any other is the least that leaves exactly the storm's runoff
-  depth, with gaps bridged as above, or 0 if there's no rain or the depth is more than the rain.
-- A storm's totals of gauge and net rain, its count of bridged hours, and whether it ran off more than
-  its rain or ends high, are right.
-- Records are refused for a missing last reading if, and only if, a storm has one, with rain and no
-  given loss.
+  depth, with gaps bridged as above and a negative depth taken as 0. It's 0 if there's no rain, or if
+  the depth is more than the rain.
+- For a storm with rain and no given loss, the count of bridged hours is right, and so is whether it ran
+  off more than its rain or ends high. Other storms aren't checked: they show 0 bridged hours and get
+  neither note, whatever their readings.
+- Records are refused for a missing last reading if, and only if, a storm with rain and no given loss
+  has one.
+
+**Proved of `--smooth`:**
 - The smoothed response follows the rule above from the fitted one, or from the earliest in a tie, and
   has the same hours. It's never negative, and carries exactly the given volume.
 - The smoothed errors and prediction follow from the smoothed response, just as the others do from the
-  fitted one. That prediction is never below the background either.
-- Smoothing is done just when it's asked for, and changes none of `study`'s refusals or other findings.
-- Single steps on the way in: reading an amount never gives a negative one, reading a cell gives no
-  number if it's marked as missing, adding a row keeps its rain and flow in step, and the volume from
-  `--area` is the area divided by 3.6.
+  fitted one. That prediction is never below `--background` either.
+- Smoothing is done if, and only if, it's asked for. The fit's results and refusals are the same with
+  it as without.
+
+**Proved of single steps in reading:**
+- An amount is never read as negative, and a cell that's marked as missing gives no number.
+- Adding a row to a storm keeps its rain and flow in step.
+- The volume from `--area` is the area divided by 3.6.
 
 **Checked on every run,** by checks that are proved to let no wrong answer through:
 - The response is never negative, and carries exactly the given volume.
@@ -239,13 +246,18 @@ If one of those checks failed, the program would panic and print no response.
 
 **Only tested:**
 - that the search ends and passes the checks, and that division finds the quotient when there is one
-- the rest of reading the records and options: how those steps are put together, the value of a
-  number, and which storm a row belongs to
+- the rest of reading the records and options: the value of a number, which storm a row belongs to,
+  and how the steps are put together, including that a blank flow reaches the fit as missing, not as 0
 - that the default length is no longer than it has to be, and the refusals in other cases
-- that the search for a loss ends, the median loss, that storms with net rain aren't refused for having
-  none, and that `main` passes the net rain on to `study`
+- with `--losses`: that the search for a loss ends, that the new rain's default loss is the median,
+  that storms with net rain aren't refused for having none, and that the fit is handed the net rain
 - the report: that it shows the fractions it's given, how it rounds them, its notes and its reason
   why division didn't work, and that `--smooth` only adds columns to it
+
+The claims on the fit and on smoothing are those of `study` and `smoothing_only_adds` in
+[src/study.stet](src/study.stet), in terms that [src/rules.stet](src/rules.stet) defines. Those on losses
+are the claims of `take_out` in [src/losses.stet](src/losses.stet), in the terms of
+[src/loss_rules.stet](src/loss_rules.stet).
 
 [test/model.py](test/model.py) is a plain version of the command in Python, with a search of its own.
 The built program has to give its whole report on 1,024 cases that mix the options and kinds of
