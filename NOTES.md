@@ -1,11 +1,5 @@
 # Notes
 
-## Open questions
-- **What does `--smooth` do at the ends of the response?** The ticket doesn't say what comes before
-  the first hour or after the last, and both have no flow in all of its cases. Counting 0 there would
-  lose a quarter of their flow, against rule 2. So each end keeps that quarter: 4, 8, 4 becomes
-  5, 6, 5, and not 4, 6, 4.
-
 ## Rules that must always hold
 1. The response is never negative.
 2. The response carries exactly the volume of one unit of rain.
@@ -80,8 +74,8 @@
 
 ### With `--smooth`
 - Each hour's smoothed flow is a quarter of the fitted flow in the hour before, half of its own and a
-  quarter of that in the hour after. The first and last hours stand in for their own missing
-  neighbors, so a response of one hour is unchanged.
+  quarter of that in the hour after. The first and last hours each keep the quarter that would fall
+  outside the response, so 4, 8, 4 becomes 5, 6, 5, and a response of one hour is unchanged.
 - The response is smoothed once, in exact fractions, and keeps its hours. In a tie, it's the earliest
   that's smoothed.
 - The response, the leftover errors and the prediction each gain a last column, `smoothed`, which comes

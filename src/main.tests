@@ -722,3 +722,24 @@ test "the README's example of smoothing, whose ends keep their flow" with scenar
       == CommandResult { stdout: expected }
   })
 }
+
+test "each end of a smoothed response keeps its quarter" with scenarios {
+  expected = """
+    Fit: exact, by polynomial division.
+
+    Response to one unit of rain (volume 16.0000)
+    hour    flow  smoothed
+       0  4.0000    5.0000
+       1  8.0000    6.0000
+       2  4.0000    5.0000
+
+    Leftover error (total 0.0000)
+    storm  background  readings  missing   error  smoothed
+    May        0.0000         3        0  0.0000    4.0000
+
+    """
+  with_tool(() => {
+    expect run_on("May,0,1,4 May,1,0,8 May,2,0,4", "-b 0 --volume 16 --smooth")
+      == CommandResult { stdout: expected }
+  })
+}
