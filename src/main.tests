@@ -854,3 +854,28 @@ test "a storm is named if it's off by over a tenth of the fitted runoff, in the 
     expect run_on(rows, "-b 5 --area 36 --smooth") == CommandResult { stdout: expected }
   })
 }
+
+// How many hours a record goes on after its storm has run off.
+type Quiet = Int where 0 <= it <= 4
+
+test "in full records, a volume that's over an eighth off always gets a note, and the right one none" (
+  response: [Amount; 3],
+  storms: [(Amount, Quiet); 3],
+) with scenarios {
+  flows = [1] + response.map(flow => Int(flow))
+  var rows = List<Text>()
+  for name, (weight, quiet) in storms {
+    tenths = 10.pow(weight)  // from a light shower to a cloudburst
+    for hour in 0..flows.size + quiet {
+      rain = if hour == 0 { tenths } else { 0 }
+      rows.push("{name},{hour},{rain}/10,{tenths * (flows.get(hour) else 0)}/10")
+    }
+  }
+
+  with_tool(() => {
+    for percent in [10, 87, 100, 113, 150, 1000] {
+      output = run_on(rows.join(" "), "-b 0 --volume {percent * flows.sum()}/100").stdout
+      expect output.contains("--area or --volume") == (percent != 100)
+    }
+  })
+}

@@ -131,6 +131,17 @@ def response_hours(storms, asked):
     raise Refusal("there's nothing to fit, since no flow reading depends on any rain")
 
 
+def runoff_sums(storms, response):
+    """Returns the runoff in the readings, and the runoff that the response gives in the same hours."""
+    readings = equations(storms, len(response))
+    return sum(runoff for _, runoff in readings), sum(dot(rain, response) for rain, _ in readings)
+
+
+def is_unbalanced(storm, response):
+    observed, modeled = runoff_sums([storm], response)
+    return modeled != 0 and not Fraction(9, 10) <= observed / modeled <= Fraction(11, 10)
+
+
 def notes(storms, responses):
     hours = len(responses[0])
     readings = equations(storms, hours)
@@ -141,13 +152,17 @@ def notes(storms, responses):
     if unseen:
         yield f"Note: no reading covers these hours of the response, which take any spare volume: {unseen}."
 
-    observed = sum(runoff for _, runoff in readings)
-    modeled = sum(dot(rain, responses[0]) for rain, _ in readings)
+    observed, modeled = runoff_sums(storms, responses[0])
     hint = "Check the units, the background, and --area or --volume."
     if observed > 2 * modeled:
         yield f"Note: the readings show over twice the modeled runoff. {hint}"
-    if 2 * observed < modeled:
+    elif 2 * observed < modeled:
         yield f"Note: the readings show under half of the modeled runoff. {hint}"
+    elif names := [storm.name for storm in storms if is_unbalanced(storm, responses[0])]:
+        yield (
+            "Note: these storms ran off over a tenth more or less than modeled, "
+            f"so check the background and --area or --volume: {', '.join(names)}."
+        )
 
 
 def predicted(rain, background, response):

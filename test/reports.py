@@ -16,7 +16,7 @@ MISSING_MARKS = ["", " ", "?", "-", "NA", "na", "n/a", "N/A", "NaN"]
 OUTCOMES = [
     "exact, by polynomial", "exact, by least", "approximate", "in a row", "remainder", "negative flow",
     "wrong volume", "equally well", "no reading covers", "over twice", "under half", "Predicted",
-    "~", "nothing to fit", "--hours can't", "flow  smoothed", "latest  smoothed",
+    "~", "nothing to fit", "--hours can't", "flow  smoothed", "latest  smoothed", "over a tenth",
 ]
 LOSS_OUTCOMES = ["more than their rain", "still high", "last reading is missing", "(loss "]
 
