@@ -20,6 +20,8 @@
 13. Rules 1, 2, 4 and 6 hold of the smoothed response too, with its own errors and prediction. Rules
     3, 5 and 7 are about the fitted one.
 14. `--smooth` only adds its columns. Without it, nothing is smoothed or reported as smoothed.
+15. The note on storms that ran off unlike the model names exactly those that its rule in README.md
+    gives, and changes no number.
 
 ## Other rules
 - Storms with different names never overlap. Runoff that's left from one counts as the next one's,
@@ -49,7 +51,8 @@
   escaped in a refusal.
 - An exponent has to be between -999 and 999. Decimals are rounded half to even.
 - The report has a note for a tie, for hours of the response that no reading covers, and for runoff
-  that's over twice or under half of the model's.
+  that's over twice or under half of the model's, in all of the storms together.
+- A note lists storms in the order in which they first appear.
 
 ### With `--losses`
 - The `rain` column and `--predict` are gauge rain. Each storm has one loss, which turns its rain into

@@ -70,6 +70,15 @@ have dry spells that are much longer than the response.
 The exit code is 0 for a fit, exact or not, 1 for records that can't be used, 2 for a wrong option
 or an unreadable file, and 3 if the output was lost.
 
+The records can't settle the true area or background, so the fit takes yours as given, and a wrong one
+can predict a false flood. A note says if the readings, all together, show under half or over twice
+the modeled runoff. Otherwise each storm is checked by itself. Over its hours that have a reading, its
+flow less its background is summed, and so is the runoff that the fitted response gives. A note names
+the storm if the sums differ by more than a tenth of the modeled one, unless that's 0. This uses the
+earliest response in a tie, never the smoothed one, and net rain with `--losses`. **A smaller mistake
+gets no note, and can still move the peak:** `--area 39` for 36 raises the response's peak above from 4
+to 4.8333.
+
 In a tie, the earliest and the latest response aren't the ends of a range. Another that ties may have
 a higher peak than both, and so may its prediction.
 

@@ -453,11 +453,12 @@ test "a share over 1 in the loss column exits with 1" with scenarios {
   })
 }
 
-test "a storm's name can't add a line to a note on losses, or to a refusal" with scenarios {
+test "a storm's name can't add a line to a note, or to a refusal" with scenarios {
   with_tool(() => {
     output = run_on("\"a\nb\",0,1,2 c,0,1,2", "-b 0 --losses initial").stdout
     expect output.contains("so they have no loss: a\u{fffd}b, c.\n")
     expect output.contains("may be too large: a\u{fffd}b, c.\n")
+    expect run_on("\"a\nb\",0,1,2 c,0,1,2").stdout.contains("or --volume: a\u{fffd}b, c.\n")
     expect run_on("\"a\nb\",0,1,", "-b 0 --losses initial").stderr.lines().size == 1
   })
 }

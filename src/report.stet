@@ -37,6 +37,12 @@ fn verdict(fit: Fit) -> Text {
   }
 }
 
+// A name is written as a table would write it, so that it can't add a line to the report.
+fn note_naming(names: [Text], remark: Str) -> Text {
+  if names.is_empty() { return "" }
+  unicode.format_table([["Note: these storms {remark}: {names.join(", ")}."]], [])
+}
+
 // Reasons not to trust the response as far as its error suggests.
 fn warnings(findings: Findings) -> Text {
   var text = ""
@@ -51,18 +57,19 @@ fn warnings(findings: Findings) -> Text {
 
   match findings.balance {
     :far_less => text += "Note: the readings show under half of the modeled runoff. {units_hint}\n"
-    :similar => {}
+    :similar => text += note_naming(
+      findings.unbalanced,
+      "ran off over a tenth more or less than modeled, so check the background and --area or --volume",
+    )
     :far_more => text += "Note: the readings show over twice the modeled runoff. {units_hint}\n"
   }
 
   text
 }
 
-// A name is written as a table would write it, so that it can't add a line to the report.
 fn note_on(losses: Losses, applies: fn(Loss) -> Bool, remark: Str) -> Text {
   names = losses.storms.filter(storm => applies(storm.loss)).map(storm => storm.record.name)
-  if names.is_empty() { return "" }
-  unicode.format_table([["Note: these storms {remark}: {names.join(", ")}."]], [])
+  note_naming(names, remark)
 }
 
 fn loss_warnings(losses: Losses) -> Text {

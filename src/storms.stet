@@ -136,6 +136,25 @@ pub fn is_exact(storms: [Storm], response: Series) -> Bool {
   storms.all(storm => storm.error(response).numerator.is_zero())
 }
 
+// The runoff in a storm's readings, and the runoff that a response gives in the same hours.
+pub data RunoffSums { observed: Integer, modeled: Integer }
+
+pub fn Storm.runoff_sums(self, response: Series) -> RunoffSums {
+  var observed = Integer.from_int(0), modeled = Integer.from_int(0)
+  for hour, flow in @flow {
+    reading = flow else continue
+    observed = observed.add(reading.sub(@background).mul(response.denominator))
+    modeled = modeled.add(runoff(@rain, response, hour))
+  }
+
+  RunoffSums { observed, modeled }
+}
+
+// The sums differ by more than a tenth of the modeled one, and that isn't 0.
+pub fn RunoffSums.is_unbalanced(self) -> Bool {
+  not @modeled.is_zero() and @observed.sub(@modeled).abs().mul_int(10).compare(@modeled) > 0
+}
+
 // Returns the river's flow in each hour, until the last of the rain has run off.
 pub fn predict(rain: [Integer], background: Integer, response: Series) -> Series {
   require rain.size > 0

@@ -9,8 +9,8 @@ import ./rules
 import ./scaling {
   amounts_in, are_scaled_storms, common_scale, is_scaled_storm, scaled, scaled_storms,
 }
-import ./series { Series }
-import ./storms { Storm, is_covered, is_read_after_rain, predict, rain_in, runoff, total_error }
+import ./series { Series, sum }
+import ./storms { RunoffSums, Storm, is_covered, is_read_after_rain, predict, rain_in, total_error }
 
 part proofs/study
 
@@ -46,6 +46,7 @@ pub data Findings {
   leftovers: List<Leftover>,
   total_error: Fraction,
   balance: Balance,
+  unbalanced: List<Text>,     // the storms that ran off over a tenth more or less than modeled
   unseen_hours: List<Int>,    // the hours of the response that no reading depends on
   predictions: List<Series>,  // one for each of `fit.candidates()`, if there's new rain
   smoothed: Smoothed?,        // if the question asks for it
@@ -109,18 +110,20 @@ fn unseen_in(storms: [Storm], hours: Hours) -> List<Int> {
     .filter(lag => not storms.any(storm => has_reading_after_rain(storm, lag)))
 }
 
-fn balance_of(storms: [Storm], response: Series) -> Balance {
-  var observed = Integer.from_int(0), modeled = Integer.from_int(0)
-  for storm in storms {
-    for hour, flow in storm.flow {
-      reading = flow else continue
-      observed = observed.add(reading.sub(storm.background).mul(response.denominator))
-      modeled = modeled.add(runoff(storm.rain, response, hour))
-    }
-  }
-
+fn balance_of(sums: [RunoffSums]) -> Balance {
+  observed = sum(sums.map(storm => storm.observed))
+  modeled = sum(sums.map(storm => storm.modeled))
   if observed.compare(modeled.mul_int(2)) > 0 { return :far_more }
   if observed.mul_int(2).compare(modeled) < 0 { :far_less } else { :similar }
+}
+
+fn unbalanced_in(records: [Record], sums: [RunoffSums]) -> List<Text> {
+  var names = List<Text>()
+  for at, record in records {
+    if sums[at].is_unbalanced() { names.push(record.name) }
+  }
+
+  names
 }
 
 // The leftover is that of this record, and has the error that the response leaves in it.
@@ -304,11 +307,13 @@ pub fn study(records: [Record], question: Question) -> Findings {
     storms, records, question.background, scale, response, question.volume,
   )
 
+  sums = storms.map(storm => storm.runoff_sums(response))
   Findings {
     fit,
     leftovers: leftovers_for(records, storms, scale, response),
     total_error: total_error(storms, response).over(scale),
-    balance: balance_of(storms, response),
+    balance: balance_of(sums),
+    unbalanced: unbalanced_in(records, sums),
     unseen_hours,
     predictions: predictions_for(question, fit, scale),
     smoothed: smoothed_for(question, fit.response, records, storms, scale),

@@ -65,6 +65,12 @@ test "runoff that's off by more than a factor of two is noticed" {
   expect studied("a,0,2,4.1", plain()).balance == :far_more
 }
 
+test "in a tie, each storm's runoff is compared with the earliest response's" {
+  findings = studied("a,0,4,1 a,1,0, b,0,4,3 b,1,0,", plain())
+  expect findings.fit.candidates().map(written) == ["3/4 1/4", "1/4 3/4"]
+  expect findings.unbalanced == ["a"]
+}
+
 test "the smoothed response has its own errors and prediction, and a gap adds no error" {
   question = Question {
     ..plain(),
