@@ -365,6 +365,7 @@ test "losses that can't be trusted are noted" with scenarios {
     Note: these storms ran off over a tenth more or less than modeled, so check the background and --area or --volume: Thaw.
     Note: these storms ran off more than their rain, so they have no loss: Thaw.
     Note: these storms end with the river still high, so their losses may be too large: Cut.
+    Note: these storms fall well below their background, so their losses may be too large: Summer.
 
     Losses (constant)
     storm     rain     net    loss  bridged
@@ -878,5 +879,113 @@ test "in full records, a volume that's over an eighth off always gets a note, an
       output = run_on(rows.join(" "), "-b 0 --volume {percent * flows.sum()}/100").stdout
       expect output.contains("--area or --volume") == (percent != 100)
     }
+  })
+}
+
+test "a long tail just under the background is noted" with scenarios {
+  rows = "May,0,5,7 May,1,0,13 May,2,0,11 May,3,0,9 "
+    + List.filled_by(80, at => "May,{4 + at},0,4.8").join(" ")
+  expected = """
+    Fit: approximate, by least total absolute error.
+    Division didn't work: it leaves a remainder, so the readings disagree or the response is too short (see --hours).
+    Note: several responses fit equally well. The earliest is chosen, and the latest is beside it.
+    Note: these storms fall well below their background, so their losses may be too large: May.
+
+    Losses (constant)
+    storm    rain     net    loss  bridged
+    May    5.0000  0.4000  4.6000        0
+
+    Response to one unit of rain (volume 10.0000)
+    hour    flow   latest
+       0  5.0000   0.0000
+       1  5.0000   0.0000
+       2  0.0000   0.0000
+       3  0.0000  10.0000
+
+    Leftover error (total 32.0000)
+    storm  background  readings  missing    error
+    May        5.0000        84        0  32.0000
+
+    Predicted flow, with the background (loss 4.6000)
+    hour    flow  latest
+       0  7.0000  5.0000
+       1  7.0000  5.0000
+       2  5.0000  5.0000
+       3  5.0000  9.0000
+
+    """
+  with_tool(() => {
+    expect run_on(rows, "-b 5 --volume 10 --hours 4 --losses constant -p 5")
+      == CommandResult { stdout: expected }
+  })
+}
+
+test "a storm is named if over a tenth as much is below its background as above it" with scenarios {
+  rows = """
+    storm,hour,rain,flow,loss
+    Big,0,21,25,
+    Big,1,0,85,
+    Big,2,0,65,
+    Big,3,0,45,
+    Big,4,0,5,
+    Tenth,0,0,1,
+    Tenth,1,3,7,
+    Tenth,2,0,13,
+    Tenth,3,0,11,
+    Tenth,4,0,9,
+    Tenth,5,0,4,
+    Tenth,6,0,4,
+    Bridged,0,3,7,
+    Bridged,1,0,13,
+    Bridged,2,0,11,
+    Bridged,3,0,9,
+    Bridged,4,0,4,
+    Bridged,5,0,,
+    Bridged,6,0,4,
+    Given,0,3,7,1
+    Given,1,0,13,
+    Given,2,0,11,
+    Given,3,0,9,
+    Given,4,0,3,
+    Given,5,0,3,
+    High,0,3,7,
+    High,1,0,13,
+    High,2,0,11,
+    High,3,0,9,
+    """
+  expected = """
+    Fit: approximate, by least total absolute error.
+    Division didn't work: it leaves a remainder, so the readings disagree or the response is too short (see --hours).
+    Note: these storms ran off over a tenth more or less than modeled, so check the background and --area or --volume: Tenth, Given.
+    Note: these storms end with the river still high, so their losses may be too large: High.
+    Note: these storms fall well below their background, so their losses may be too large: Bridged.
+
+    Losses (constant)
+    storm       rain      net    loss  bridged
+    Big      21.0000  20.0000  1.0000        0
+    Tenth     3.0000   1.8000  1.2000        0
+    Bridged   3.0000   1.7000  1.3000        1
+    Given     3.0000   2.0000  1.0000        0
+    High      3.0000   2.0000  1.0000        0
+
+    Response to one unit of rain (volume 10.0000)
+    hour    flow
+       0  1.0000
+       1  4.0000
+       2  3.0000
+       3  2.0000
+
+    Leftover error (total 17.0000)
+    storm    background  readings  missing   error
+    Big          5.0000         5        0  0.0000
+    Tenth        5.0000         7        0  8.0000
+    Bridged      5.0000         6        1  5.0000
+    Given        5.0000         6        0  4.0000
+    High         5.0000         4        0  0.0000
+
+    """
+  with_tool(() => {
+    expect run_command("- -b 5 --volume 10 --hours 4 --losses constant", input: rows)
+      == CommandResult { stdout: expected }
   })
 }
