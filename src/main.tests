@@ -989,3 +989,24 @@ test "a storm is named if over a tenth as much is below its background as above 
       == CommandResult { stdout: expected }
   })
 }
+
+type Level = Int where 0 <= it <= 12
+
+test "low readings take over a tenth of a storm's net rain only with a note" (
+  peak: Level,
+  tail: [Level; 4],
+  method: LossMethod,
+) with scenarios {
+  flows = [20 + peak] + tail.map(level => Int(level))
+  rows =
+    List.filled_by(flows.size, hour => "a,{hour},{if hour == 0 { 99 } else { 0 }},{flows[hour]}")
+
+  // The background is 3 and the volume is 1, so this would be the net rain without low readings.
+  risen = flows.sum(flow => max(flow - 3, 0))
+  with_tool(() => {
+    output = run_on(rows.join(" "), "-b 3 --losses {method.name} --fractions").stdout
+    loss_row = output.lines().first_where(line => line.starts_with("a ")) else panic("a has a loss")
+    net = loss_row.words().list()[2].to_int() else panic("the net rain is whole")
+    expect output.contains("fall well below") == (10 * net < 9 * risen)
+  })
+}

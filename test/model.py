@@ -208,9 +208,9 @@ def least_loss(rain, method, depth):
 
 
 def find_loss(storm, method, volume):
-    """Returns the loss, the hours bridged, whether more ran off than fell, and whether it ends high."""
+    """Returns the loss, the hours bridged, and whether it ran off more than fell, ends high and falls low."""
     if storm.loss is not None or not any(storm.rain):
-        return storm.loss or Fraction(0), 0, False, False
+        return storm.loss or Fraction(0), 0, False, False, False
     if storm.flow[-1] is None:
         raise Refusal(
             f"the loss of storm {storm.name} can't be found, since its last reading is missing; "
@@ -225,30 +225,34 @@ def find_loss(storm, method, volume):
         return rises[before] + (rises[after] - rises[before]) * (hour - before) / (after - before)
 
     hours = range(min(hour for hour, depth in enumerate(storm.rain) if depth), len(storm.flow))
-    depth = max(Fraction(0), sum(rises[hour] if hour in rises else bridged(hour) for hour in hours) / volume)
+    terms = [rises[hour] if hour in rises else bridged(hour) for hour in hours]
+    depth = max(Fraction(0), sum(terms) / volume)
     exceeds_rain = depth > sum(storm.rain)
     return (
         Fraction(0) if exceeds_rain else least_loss(storm.rain, method, depth),
         sum(hour not in rises for hour in hours),
         exceeds_rain,
         rises[hours[-1]] > max(rises[hour] for hour in hours if hour in rises) / 10,
+        -10 * sum(term for term in terms if term < 0) > sum(term for term in terms if term > 0),
     )
 
 
 def take_out_losses(storms, method, volume, show):
     """Returns the storms with their losses and net rain, and the report's notes and table on them."""
-    net_storms, overrun, high, rows = [], [], [], []
+    net_storms, overrun, high, low, rows = [], [], [], [], []
     for storm in storms:
-        loss, bridged, exceeds_rain, ends_high = find_loss(storm, method, volume)
+        loss, bridged, exceeds_rain, ends_high, falls_low = find_loss(storm, method, volume)
         net = net_rain(storm.rain, method, loss)
         net_storms.append(replace(storm, rain=net, loss=loss))
         overrun += [storm.name] * exceeds_rain
         high += [storm.name] * ends_high
+        low += [storm.name] * falls_low
         rows.append(f"{storm.name} {show(sum(storm.rain))} {show(sum(net))} {show(loss)} {bridged}")
 
     remarks = [
         ("ran off more than their rain, so they have no loss", overrun),
         ("end with the river still high, so their losses may be too large", high),
+        ("fall well below their background, so their losses may be too large", low),
     ]
     lines = [f"Note: these storms {remark}: {', '.join(names)}." for remark, names in remarks if names]
     return net_storms, lines + ["", f"Losses ({method})", "storm rain net loss bridged"] + rows

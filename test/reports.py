@@ -18,7 +18,7 @@ OUTCOMES = [
     "wrong volume", "equally well", "no reading covers", "over twice", "under half", "Predicted",
     "~", "nothing to fit", "--hours can't", "flow  smoothed", "latest  smoothed", "over a tenth",
 ]
-LOSS_OUTCOMES = ["more than their rain", "still high", "last reading is missing", "(loss "]
+LOSS_OUTCOMES = ["more than their rain", "still high", "well below", "last reading is missing", "(loss "]
 
 
 def amount(rng, low=0):
