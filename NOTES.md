@@ -20,8 +20,8 @@
 13. Rules 1, 2, 4 and 6 hold of the smoothed response too, with its own errors and prediction. Rules
     3, 5 and 7 are about the fitted one.
 14. `--smooth` only adds its columns. Without it, nothing is smoothed or reported as smoothed.
-15. The note on storms that ran off unlike the model names exactly those that its rule in README.md
-    gives, and changes no number.
+15. The notes on storms that ran off unlike the model, and on those that fall well below their
+    background, name exactly the storms that their rules in README.md give, and change no number.
 
 ## Other rules
 - Storms with different names never overlap. Runoff that's left from one counts as the next one's,
@@ -68,12 +68,13 @@
 - A storm with rain, no given loss and no last reading is refused (exit 1). The message names the
   first such storm.
 - A `loss` column follows the rules of `background`. A given loss is used and shown as it is, even if
-  it's more than the rain, and its storm gets no note. A share over 1 is exit 1.
+  it's more than the rain, and its storm gets no note on losses. A share over 1 is exit 1.
 - The new rain loses `--predict-loss`, or else the median loss of the storms that have net rain, given
   or found. That option needs `--losses` and `--predict`, and a share over 1 in it is exit 2.
-- Two notes follow the others: for storms that ran off more than their rain, and for those that end
-  high. A storm ends high if its last reading is further above its background than a tenth of the
-  greatest such rise from its first gauge rain on. A bridged hour isn't such a rise.
+- Three notes follow the others, in this order: for storms that ran off more than their rain, for those
+  that end high, and for those that fall well below their background.
+- A storm ends high if its last reading is further above its background than a tenth of the greatest
+  such rise from its first gauge rain on. A bridged hour isn't such a rise.
 
 ### With `--smooth`
 - Each hour's smoothed flow is a quarter of the fitted flow in the hour before, half of its own and a

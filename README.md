@@ -144,6 +144,10 @@ A loss is only as good as that sum:
 - **A short record** leaves out the runoff that was still to come, so its loss comes out too large.
   There's a note if the last reading is further above the background than a tenth of the greatest
   rise. A long, low tail can be cut off without one.
+- **Flow below the background** counts as minus, so a long tail just under it can cancel a storm. A
+  note names the storm if, over the hours in the sum, bridged ones included, their total below the
+  background is more than a tenth of their total above it. A storm with no gauge rain, or a given loss,
+  isn't named. A smaller mistake gets no note, and can still move the peak.
 - **A volume or background that's too large** also makes the losses too large, and there may be no
   note, since the net rain is made to match the runoff.
 

@@ -20,6 +20,7 @@ pub data Loss {
   bridged: Size = 0,
   exceeds_rain: Bool = false,  // more ran off than fell
   ends_high: Bool = false,
+  falls_low: Bool = false,  // readings below the background cancel over a tenth of the runoff
 }
 
 // A storm's record with net rain in place of gauge rain, and the total of each.
@@ -93,6 +94,7 @@ fn loss_of(record: Record, question: Question, method: LossMethod) -> Loss {
     bridged: measured.bridged,
     exceeds_rain: depth.compare(gauge_total) > 0,
     ends_high: measured.ends_high,
+    falls_low: measured.falls_low,
   }
 }
 

@@ -79,6 +79,11 @@ fn loss_warnings(losses: Losses) -> Text {
       loss => loss.ends_high,
       "end with the river still high, so their losses may be too large",
     )
+    + note_on(
+      losses,
+      loss => loss.falls_low,
+      "fall well below their background, so their losses may be too large",
+    )
 }
 
 fn loss_table(losses: Losses, notation: Notation) -> Text {

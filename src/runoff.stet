@@ -8,7 +8,7 @@ part proofs/runoff
 
 // `total` is the sum of the flow less the background, and may be negative. `bridged` counts the
 // hours in that sum that have no reading.
-pub data Runoff { total: Fraction, bridged: Size, ends_high: Bool }
+pub data Runoff { total: Fraction, bridged: Size, ends_high: Bool, falls_low: Bool }
 
 // Returns the level after `step` of the `steps` along a straight line.
 fn along(from: Fraction, to: Fraction, step: Int, steps: Int) -> Fraction {
@@ -62,6 +62,13 @@ fn ends_high(flow: [Fraction?], background: Fraction, first: Size, last: Fractio
   true
 }
 
+// The rises' total below zero is more than a tenth of their total above it.
+fn falls_low(rises: [Fraction]) -> Bool {
+  above = add_up(rises.map(rise => rise.beyond(Fraction.whole(0))))
+  below = add_up(rises.map(rise => Fraction.whole(0).beyond(rise)))
+  below.compare(above.over(Integer.from_int(10))) > 0
+}
+
 // Measures from the hour `first` on. Returns none without a last reading, since that gap has no
 // other side.
 pub fn measure(flow: [Fraction?], background: Fraction, first: Size) -> Runoff? {
@@ -91,5 +98,6 @@ pub fn measure(flow: [Fraction?], background: Fraction, first: Size) -> Runoff? 
     total,
     bridged: flow[first..].count(reading => reading is none),
     ends_high: ends_high(flow, background, first, last),
+    falls_low: falls_low(rises),
   }
 }

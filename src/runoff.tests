@@ -35,3 +35,9 @@ test "a storm ends high above a tenth of its greatest rise" {
 test "the greatest rise is a reading's, from the first rain on" {
   expect measured("90 ? 4 3", first: 1).ends_high
 }
+
+test "a storm falls low if over a tenth as much is below its background as above it" {
+  expect measured(each("12 0.99", "12 1.6 ? 1.6", "1.99")).falls_low
+  expect not measured(each("12 1", "12 1.6 2 1.6", "2 2")).falls_low
+  expect not measured("0 12 1", first: 1).falls_low
+}
