@@ -4,8 +4,12 @@
 Without --hours, the response is as long as the record, and nearly all of it is zero.
 """
 import os
+import random
 import resource
 import subprocess
+from fractions import Fraction
+
+import model
 
 BACKGROUND = 5
 MAX_SECONDS = 5  # of processor time, on all cores together
@@ -68,3 +72,33 @@ assert run([2, 1], [7, 14, 15, 12, 7, 5, None], 1440, "--area=36") == [
     "storm background readings missing error",
     "a 5.0000 1439 1 0.0000",
 ]
+
+ROWS = 1440
+GAPS = {
+    "none": lambda rng: [],
+    "in the storm": lambda rng: [rng.randrange(4)],
+    "anywhere": lambda rng: [rng.randrange(ROWS)],
+    "at the end": lambda rng: [ROWS - rng.randint(1, 3)],
+    "a week": lambda rng: range(rng.randint(1, 30), 200),
+    "most hours": lambda rng: rng.sample(range(ROWS), 1000),
+}
+
+# However the storm falls, wherever the gaps are, and whether or not the readings and the options agree.
+for gaps, draw_gaps in GAPS.items():
+    for flaw in ["none", "noise", "volume", "hours"]:
+        print(f"gaps: {gaps}, flaw: {flaw}", flush=True)
+        rng = random.Random(f"{gaps} {flaw}")
+        rain = [rng.randint(1, 9) for _ in range(rng.randint(1, 6))]
+        response = [rng.randint(1, 9) for _ in range(rng.randint(4, 24))]
+        flow = model.predicted(rain, BACKGROUND, response)
+        if flaw == "noise":
+            flow = [Fraction(reading * rng.randint(98, 102), 100) for reading in flow]
+
+        flow += [BACKGROUND] * (ROWS - len(flow))
+        for hour in draw_gaps(rng):
+            flow[hour] = None
+
+        options = [f"--volume={sum(response) * (2 if flaw in ['volume', 'hours'] else 1)}"]
+        options += [f"--hours={ROWS - 40}"] if flaw == "hours" else []
+        report = run(rain, flow, ROWS, *options)
+        assert flaw != "none" or report[0].startswith("Fit: exact")
