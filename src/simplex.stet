@@ -5,7 +5,7 @@
 // the error falls, as Barrodale and Roberts do.
 //
 // When many readings agree, their planes share a corner, where the search could turn forever. So
-// each plane is nudged by a tiny amount, and put back once the best corner is known. The nudges
+// each reading is nudged by a tiny amount, and put back once the best corner is known. The nudges
 // choose the route, and have no effect on the answer.
 import big { Integer }
 import random
@@ -232,9 +232,10 @@ fn Problem.weights(self, corner: Corner, gaps: [Integer]) -> Series {
 fn Problem.search(self, precision: Size) -> Solution? {
   var rng = random.new(precision)
 
-  // Nudging downward keeps the first corner above every floor.
+  // Only readings are nudged, and only downward. That puts one at the background out of any
+  // response's reach, so the search never stops at it, and a long, quiet record adds no steps.
   nudged = @planes.map(plane => {
-    nudge = if plane.kind is :volume { 0 } else { 1 + rng.below(largest_nudge) }
+    nudge = if plane.kind is :reading(_) { 1 + rng.below(largest_nudge) } else { 0 }
     plane.target.shl(precision).sub_int(nudge)
   })
 
