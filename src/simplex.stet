@@ -9,11 +9,12 @@
 // choose the route, and have no effect on the answer.
 import big { Integer }
 import random
-import ./corners { Corner, Edge, Normal, unit_vector }
+import ./corners { Corner, Edge }
 import ./equations { Equation }
 import ./fractions { Fraction, divide_exactly, gcd }
 import ./series { Series, sum }
 import ./ties { Exit, Extreme, Kind, Tiebreak }
+import ./vectors { Vector, add_multiple }
 
 const largest_nudge = 1 << 40
 
@@ -22,13 +23,13 @@ const largest_nudge = 1 << 40
 // for each equation, for `bounds.least_error`.
 pub data Solution { earliest: Extreme, latest: Extreme, weights: Series }
 
-data Plane { kind: Kind, normal: Normal, target: Integer }
+data Plane { kind: Kind, normal: Vector, target: Integer }
 
 // The unknowns are the response's flows times `scale`. The rain has been divided by `common`.
 data Problem { hours: Size, planes: List<Plane>, scale: Integer, common: Integer }
 
 // A way out of a corner, and how fast the error changes along it.
-data Move { edge: Size, direction: List<Integer>, slope: Integer }
+data Move { edge: Size, direction: Vector, slope: Integer }
 
 // Where a move meets a plane, and how fast it closes the gap.
 data Crossing { plane: Size, distance: Fraction, rate: Integer }
@@ -44,20 +45,20 @@ fn Problem.new(equations: [Equation], hours: Size, volume: Fraction) -> Problem 
 
   var planes = List.filled_by(hours, hour => Plane {
     kind: :floor(hour),
-    normal: Normal.of(unit_vector(hour, hours)),
+    normal: Vector.unit(hour),
     target: Integer.from_int(0),
   })
 
   planes.push(Plane {
     kind: :volume,
-    normal: Normal.of(List.filled(hours, Integer.from_int(1))),
+    normal: Vector.of(List.filled(hours, Integer.from_int(1))),
     target: volume.numerator.mul(common),
   })
 
   for at, equation in equations {
     planes.push(Plane {
       kind: :reading(at),
-      normal: Normal.of(equation.rain.map(depth => divide_exactly(depth, common))),
+      normal: Vector.of(equation.rain.map(depth => divide_exactly(depth, common))),
       target: equation.runoff.mul(volume.denominator),
     })
   }
@@ -87,23 +88,20 @@ fn Problem.gains(self, corner: Corner, gaps: [Integer]) -> List<Integer> {
   var pull = List.filled(@hours, Integer.from_int(0))
   for at, plane in @planes {
     if plane.kind is not :reading(_) { continue }
-    for term in plane.normal.terms {
-      pull[term.axis] = pull[term.axis].add(term.coefficient.mul_int(gaps[at].sign()))
-    }
+    add_multiple(edit pull, Integer.from_int(gaps[at].sign()), plane.normal)
   }
 
-  downhill = Normal.of(pull)
-  corner.edges.map(edge => downhill.dot(edge.direction))
+  corner.edges.map(edge => edge.direction.dot(pull))
 }
 
 // The first hour whose flow the move changes, which is the one that decides a tiebreak.
 fn Move.first_change(self) -> Size {
-  @direction.find_where(part => not part.is_zero()) else panic("an edge leads somewhere")
+  @direction.first_axis() else panic("an edge leads somewhere")
 }
 
 fn Move.improves(self, tiebreak: Tiebreak) -> Bool {
   if not @slope.is_zero() { return @slope.sign() < 0 }
-  (@direction[@first_change()].sign() > 0) == (tiebreak is :earliest)
+  (@direction.parts[@first_change()].sign() > 0) == (tiebreak is :earliest)
 }
 
 // A move improves on the error, or else on one hour's flow. Lower ranks matter more.
@@ -113,8 +111,11 @@ fn Move.rank(self) -> Int {
 
 // How fast the move changes what it improves on.
 fn Move.steepness(self) -> Fraction {
-  change = if @slope.is_zero() { @direction[@first_change()] } else { @slope }
-  Fraction { numerator: change.abs(), denominator: sum(@direction.map(part => part.abs())) }
+  change = if @slope.is_zero() { @direction.parts[@first_change()] } else { @slope }
+  Fraction {
+    numerator: change.abs(),
+    denominator: sum(@direction.parts.map((_, part) => part.abs())),
+  }
 }
 
 // Settling the hours in order keeps a tiebreak short, since a change in one hour undoes what was
@@ -135,11 +136,7 @@ fn Problem.best_move(self, corner: Corner, gaps: [Integer], tiebreak: Tiebreak) 
       // A reading can be left on either side, at the cost of missing it.
       :reading(_) => Move {
         edge: at,
-        direction: if gain.sign() < 0 {
-          edge.direction.map(part => part.neg())
-        } else {
-          edge.direction
-        },
+        direction: edge.direction.times(Integer.from_int(if gain.sign() < 0 { -1 } else { 1 })),
         slope: corner.determinant.sub(gain.abs()),
       }
     }
@@ -156,9 +153,10 @@ fn is_nearer(a: Crossing, b: Crossing) -> Bool { a.distance.compare(b.distance) 
 
 // Returns the plane where a move ends, because a flow reaches zero or the error stops falling.
 fn Problem.end_of(self, move: Move, gaps: [Integer]) -> Size {
+  direction = move.direction.spread(@hours)
   var crossings = List<Crossing>()
   for at, plane in @planes {
-    rate = plane.normal.dot(move.direction).mul_int(gaps[at].sign())
+    rate = plane.normal.dot(direction).mul_int(gaps[at].sign())
     if rate.sign() <= 0 { continue }
     distance = Fraction { numerator: gaps[at].abs(), denominator: rate }
     crossings.push(Crossing { plane: at, distance, rate })
@@ -206,8 +204,11 @@ fn Problem.targets(self) -> List<Integer> { @planes.map(plane => plane.target) }
 // the other planes' edges are lengthened to match.
 fn Problem.exit_along(self, edge: Edge) -> Exit {
   kind = @planes[edge.plane].kind
-  if kind is :reading(_) { return Exit { kind, direction: edge.direction } }
-  Exit { kind, direction: edge.direction.map(part => part.mul(@common)) }
+  if kind is :reading(_) {
+    return Exit { kind, direction: edge.direction.spread(@hours) }
+  }
+
+  Exit { kind, direction: edge.direction.times(@common).spread(@hours) }
 }
 
 fn Problem.response_at(self, corner: Corner) -> Extreme {

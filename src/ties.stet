@@ -5,11 +5,11 @@
 import big { Integer }
 import ./bounds { is_tight, most_rain, weigh_rain, weight_at, weighted_rain }
 import ./cones { Side, Wall, allows, dot, is_delaying_cone, only_delays, part_of }
-import ./corners { unit_vector }
 import ./equations { Equation, miss, modeled, residual }
 import ./fractions { Fraction, sign_follows_value }
 import ./responses { is_allowed, is_no_later, lead, sum_of_leads, weighed }
 import ./series { Series, sum_of }
+import ./vectors { Vector }
 
 part proofs/ties
 
@@ -85,7 +85,7 @@ fn wall_at(
       if not flows.numerators[hour].is_zero() { return none }
       is_best_lag = weigh_rain(equations, weights, hour).compare(most) >= 0
       wall = Wall {
-        normal: unit_vector(hour, hours),
+        normal: Vector.unit(hour).spread(hours),
         side: if is_best_lag { 1 } else { 0 },
         edge: exit.direction,
       }
