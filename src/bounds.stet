@@ -9,7 +9,7 @@ import ./equations { Equation, miss, modeled, residual, total_miss }
 import ./fractions { Fraction, sign_follows_value }
 import ./responses { is_allowed, is_nonnegative }
 import ./series { Series, sum_of }
-import ./storms { rain_in }
+import ./vectors { part_of }
 
 part proofs/bounds
 
@@ -24,7 +24,7 @@ pub spec fn weight_at(weights: Series, at: Int) -> Int {
 }
 
 pub spec fn weighted_rain(equations: [Equation], weights: Series, lag: Int) -> Int {
-  range_list(0, equations.size).sum(at => weight_at(weights, at) * rain_in(equations[at].rain, lag))
+  range_list(0, equations.size).sum(at => weight_at(weights, at) * part_of(equations[at].rain, lag))
 }
 
 spec fn weighted_runoff(equations: [Equation], weights: Series) -> Int {
@@ -56,7 +56,7 @@ pub fn weigh_rain(equations: [Equation], weights: Series, lag: Int) -> Integer {
 
   var total = Integer.from_int(0)
   for at, equation in equations {
-    if equation.rain.get(lag) is some(depth) {
+    if equation.rain.parts.get(lag) is some(depth) {
       total = total.add(weights.numerators[at].mul(depth))
     }
   }

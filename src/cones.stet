@@ -4,20 +4,16 @@
 // walls say which way each edge can be followed. So it's enough to look at the edges one by one.
 import big { Integer }
 import ./fractions { sign_follows_value }
+import ./vectors { Vector, add_multiple, part_of }
 
 part proofs/cones
 
 pub type Side = Int where -1 <= it <= 1
 
 // A change's dot product with `normal` is zero if `side` is 0, and otherwise zero or of that sign.
-pub data Wall { normal: List<Integer>, side: Side, edge: List<Integer> }
+pub data Wall { normal: Vector, side: Side, edge: Vector }
 
-// A vector is zero outside its hours.
-pub spec fn part_of(vector: [Integer], hour: Int) -> Int {
-  if 0 <= hour < vector.size { vector[hour].value() } else { 0 }
-}
-
-pub spec fn dot(normal: [Integer], change: [Int]) -> Int {
+pub spec fn dot(normal: Vector, change: [Int]) -> Int {
   range_list(0, change.size).sum(hour => part_of(normal, hour) * change[hour])
 }
 
@@ -63,22 +59,12 @@ pub spec fn is_delaying_cone(walls: [Wall], hours: Int) -> Bool {
 fn check_edge(wall: Wall, hours: Size) -> Bool {
   claim if result { edge_delays(wall, hours) }
 
-  first = wall.edge.find_where(part => not part.is_zero()) else return true
-  wall.side * wall.edge[first].sign() <= 0
-}
-
-fn add_multiple(edit totals: List<Integer>, factor: Integer, vector: [Integer]) {
-  claim totals.size == (old totals).size
-  claim every at, total in totals {
-    total.value() == (old totals)[at].value() + factor.value() * part_of(vector, at)
+  for hour in 0..hours {
+    part = wall.edge.parts.get(hour) else continue
+    if not part.is_zero() { return wall.side * part.sign() <= 0 }
   }
 
-  if factor.is_zero() { return }
-  for at in 0..totals.size {
-    if vector.get(at) is some(part) and not part.is_zero() {
-      totals[at] = totals[at].add(factor.mul(part))
-    }
-  }
+  true
 }
 
 fn check_row(walls: [Wall], row: Size, hours: Size) -> Bool {
@@ -88,7 +74,7 @@ fn check_row(walls: [Wall], row: Size, hours: Size) -> Bool {
   for at, wall in walls {
     invariant every column, cell in cells { cell.value() == product(walls[..at], row, column) }
 
-    if wall.edge.get(row) is some(part) { add_multiple(edit cells, part, wall.normal) }
+    if wall.edge.parts.get(row) is some(part) { add_multiple(edit cells, part, wall.normal) }
   }
 
   for column, cell in cells {

@@ -1,7 +1,7 @@
-import ./samples { integers }
+import ./samples { vector_of }
 
 fn wall(normal: [Int], side: Side, edge: [Int]) -> Wall {
-  Wall { normal: integers(normal), side, edge: integers(edge) }
+  Wall { normal: vector_of(normal), side, edge: vector_of(edge) }
 }
 
 // The volume of a response of two hours can't change.

@@ -2,14 +2,15 @@
 import big { Integer }
 import ./series { Series }
 import ./storms { Storm, error_of_all, hour_error, rain_in, runoff_of, storm_error }
+import ./vectors { Vector, part_of }
 
-// `rain[lag]` fell `lag` hours before the reading. `runoff` is the reading minus the background
-// flow, and may be negative.
-pub data Equation { rain: List<Integer>, runoff: Integer }
+// The part of `rain` at each lag fell that many hours before the reading. `runoff` is the reading
+// minus the background flow, and may be negative.
+pub data Equation { rain: Vector, runoff: Integer }
 
 pub spec fn modeled(equation: Equation, response: Series) -> Int {
   range_list(0, response.numerators.size)
-    .sum(lag => rain_in(equation.rain, lag) * response.numerators[lag].value())
+    .sum(lag => part_of(equation.rain, lag) * response.numerators[lag].value())
 }
 
 // How far the reading is above the modeled flow, times the response's denominator.
@@ -30,7 +31,7 @@ fn Equation.runoff_from(self, response: Series) -> Integer {
 
   var total = Integer.from_int(0)
   for lag, flow in response.numerators {
-    if @rain.get(lag) is some(depth) { total = total.add(depth.mul(flow)) }
+    if @rain.parts.get(lag) is some(depth) { total = total.add(depth.mul(flow)) }
   }
 
   total
@@ -53,14 +54,8 @@ fn equation_at(storm: Storm, hour: Size, hours: Size) -> Equation? {
   }
 
   reading = try storm.flow[hour]
-  Equation {
-    rain: List.filled_by(hours, lag => if lag <= hour {
-      storm.rain[hour - lag]
-    } else {
-      Integer.from_int(0)
-    }),
-    runoff: reading.sub(storm.background),
-  }
+  recent = List.filled_by(min(hours, hour + 1), lag => storm.rain[hour - lag])
+  Equation { rain: Vector.of(recent), runoff: reading.sub(storm.background) }
 }
 
 fn storm_equations(storm: Storm, hours: Size) -> List<Equation> {

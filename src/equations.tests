@@ -1,7 +1,7 @@
-import ./samples { integers, storm_of }
+import ./samples { storm_of, vector_of }
 
 fn equation(rain: [Int], runoff: Int) -> Equation {
-  Equation { rain: integers(rain), runoff: Integer.from_int(runoff) }
+  Equation { rain: vector_of(rain), runoff: Integer.from_int(runoff) }
 }
 
 test "a missing reading has no equation, and a low one has its own" {

@@ -3,8 +3,11 @@ import big { Integer }
 import ./fractions { Fraction }
 import ./series { Series }
 import ./storms { Storm }
+import ./vectors { Vector }
 
 pub fn integers(wholes: [Int]) -> List<Integer> { wholes.map(whole => Integer.from_int(whole)) }
+
+pub fn vector_of(wholes: [Int]) -> Vector { Vector.of(integers(wholes)) }
 
 pub fn series_of(numerators: [Int], over: Int = 1) -> Series {
   Series { numerators: integers(numerators), denominator: Integer.from_int(over) }

@@ -38,7 +38,7 @@ fn Problem.new(equations: [Equation], hours: Size, volume: Fraction) -> Problem 
   // A factor that all the rain shares would only lengthen every number in the search.
   var common = Integer.from_int(0)
   for equation in equations {
-    for depth in equation.rain { common = gcd(common, depth) }
+    for _, depth in equation.rain.parts { common = gcd(common, depth) }
   }
 
   if common.is_zero() { common = Integer.from_int(1) }
@@ -51,14 +51,14 @@ fn Problem.new(equations: [Equation], hours: Size, volume: Fraction) -> Problem 
 
   planes.push(Plane {
     kind: :volume,
-    normal: Vector.of(List.filled(hours, Integer.from_int(1))),
+    normal: Vector.ones(hours),
     target: volume.numerator.mul(common),
   })
 
   for at, equation in equations {
     planes.push(Plane {
       kind: :reading(at),
-      normal: Vector.of(equation.rain.map(depth => divide_exactly(depth, common))),
+      normal: equation.rain.over(common),
       target: equation.runoff.mul(volume.denominator),
     })
   }
@@ -204,11 +204,8 @@ fn Problem.targets(self) -> List<Integer> { @planes.map(plane => plane.target) }
 // the other planes' edges are lengthened to match.
 fn Problem.exit_along(self, edge: Edge) -> Exit {
   kind = @planes[edge.plane].kind
-  if kind is :reading(_) {
-    return Exit { kind, direction: edge.direction.spread(@hours) }
-  }
-
-  Exit { kind, direction: edge.direction.times(@common).spread(@hours) }
+  if kind is :reading(_) { return Exit { kind, direction: edge.direction } }
+  Exit { kind, direction: edge.direction.times(@common) }
 }
 
 fn Problem.response_at(self, corner: Corner) -> Extreme {

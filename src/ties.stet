@@ -4,12 +4,12 @@
 // response lies on, or in those planes. If no edge of that corner leads earlier, none is earlier.
 import big { Integer }
 import ./bounds { is_tight, most_rain, weigh_rain, weight_at, weighted_rain }
-import ./cones { Side, Wall, allows, dot, is_delaying_cone, only_delays, part_of }
+import ./cones { Side, Wall, allows, dot, is_delaying_cone, only_delays }
 import ./equations { Equation, miss, modeled, residual }
 import ./fractions { Fraction, sign_follows_value }
 import ./responses { is_allowed, is_no_later, lead, sum_of_leads, weighed }
 import ./series { Series, sum_of }
-import ./vectors { Vector }
+import ./vectors { Vector, part_of }
 
 part proofs/ties
 
@@ -19,7 +19,7 @@ pub type Tiebreak = earliest | latest
 pub type Kind = floor(hour: Size) | volume | reading(equation: Size)
 
 // A way to leave one of a corner's planes and stay on the others.
-pub data Exit { kind: Kind, direction: List<Integer> }
+pub data Exit { kind: Kind, direction: Vector }
 
 // A response, and the edges of the corner that it's in.
 pub data Extreme { flows: Series, exits: List<Exit> }
@@ -72,7 +72,7 @@ fn wall_at(
   hours = flows.numerators.size
   match exit.kind {
     :volume => {
-      wall = Wall { normal: List.filled(hours, Integer.from_int(1)), side: 0, edge: exit.direction }
+      wall = Wall { normal: Vector.ones(hours), side: 0, edge: exit.direction }
       prove every other: Series {
         if is_rival(other, flows, equations, weights, volume) { allows(wall, change(flows, other)) }
       } by {
@@ -85,7 +85,7 @@ fn wall_at(
       if not flows.numerators[hour].is_zero() { return none }
       is_best_lag = weigh_rain(equations, weights, hour).compare(most) >= 0
       wall = Wall {
-        normal: Vector.unit(hour).spread(hours),
+        normal: Vector.unit(hour),
         side: if is_best_lag { 1 } else { 0 },
         edge: exit.direction,
       }

@@ -5,13 +5,25 @@ import ./fractions { divide_exactly }
 
 pub type Vector { pub readonly parts: Map<Int, Integer> }
 
+pub spec fn part_of(vector: Vector, axis: Int) -> Int {
+  if vector.parts.get(axis) is some(part) { part.value() } else { 0 }
+}
+
 pub fn Vector.of(numbers: [Integer]) -> Vector {
+  claim every axis: Int {
+    part_of(result, axis) == if 0 <= axis < numbers.size { numbers[axis].value() } else { 0 }
+  }
+
   var parts = Map<Int, Integer>()
   for axis, number in numbers {
     if not number.is_zero() { parts[axis] = number }
   }
 
   Vector { parts }
+}
+
+pub fn Vector.ones(dimensions: Size) -> Vector {
+  Vector.of(List.filled(dimensions, Integer.from_int(1)))
 }
 
 pub fn Vector.unit(axis: Int) -> Vector {
@@ -64,6 +76,11 @@ pub fn Vector.less_multiple(take self, factor: Integer, other: Vector) -> Vector
 }
 
 pub fn add_multiple(edit totals: List<Integer>, factor: Integer, vector: Vector) {
+  claim totals.size == (old totals).size
+  claim every at, total in totals {
+    total.value() == (old totals)[at].value() + factor.value() * part_of(vector, at)
+  }
+
   if factor.is_zero() { return }
   for axis, part in vector.parts { totals[axis] = totals[axis].add(factor.mul(part)) }
 }

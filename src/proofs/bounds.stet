@@ -52,7 +52,7 @@ proof fn weights_shrink_the_error(equations: [Equation], weights: Series, respon
 // What one lag of one equation adds to the weighted model.
 spec fn term(equations: [Equation], weights: Series, response: Series, at: Int, lag: Int) -> Int {
   if not (0 <= at < equations.size and 0 <= lag < response.numerators.size) { return 0 }
-  weight_at(weights, at) * rain_in(equations[at].rain, lag) * response.numerators[lag].value()
+  weight_at(weights, at) * part_of(equations[at].rain, lag) * response.numerators[lag].value()
 }
 
 // The weighted model can be added up lag by lag, as well as equation by equation.
@@ -69,7 +69,7 @@ proof fn model_by_lags(equations: [Equation], weights: Series, response: Series)
     sum_scaled(
       lags,
       weight_at(weights, at),
-      lag => rain_in(equations[at].rain, lag) * response.numerators[lag].value(),
+      lag => part_of(equations[at].rain, lag) * response.numerators[lag].value(),
       lag => term(equations, weights, response, at, lag),
     )
   }
@@ -81,7 +81,7 @@ proof fn model_by_lags(equations: [Equation], weights: Series, response: Series)
     sum_scaled(
       rows,
       response.numerators[lag].value(),
-      at => weight_at(weights, at) * rain_in(equations[at].rain, lag),
+      at => weight_at(weights, at) * part_of(equations[at].rain, lag),
       at => term(equations, weights, response, at, lag),
     )
   }

@@ -1,11 +1,11 @@
 part of ties
 
-spec fn along(normal: [Integer], flows: Series) -> Int {
+spec fn along(normal: Vector, flows: Series) -> Int {
   range_list(0, flows.numerators.size)
     .sum(hour => part_of(normal, hour) * flows.numerators[hour].value())
 }
 
-proof fn dot_of_change(normal: [Integer], from: Series, to: Series) {
+proof fn dot_of_change(normal: Vector, from: Series, to: Series) {
   require from.numerators.size == to.numerators.size
   claim dot(normal, change(from, to))
     == along(normal, to) * from.denominator.value() - along(normal, from) * to.denominator.value()
@@ -19,8 +19,9 @@ proof fn dot_of_change(normal: [Integer], from: Series, to: Series) {
 }
 
 proof fn volume_allows(wall: Wall, flows: Series, other: Series, volume: Fraction) {
-  require is_allowed(flows, wall.normal.size, volume), is_allowed(other, wall.normal.size, volume)
-  require wall.side == 0, every part in wall.normal { part.value() == 1 }
+  require is_allowed(flows, flows.numerators.size, volume)
+  require is_allowed(other, flows.numerators.size, volume)
+  require wall.side == 0, every hour in 0..flows.numerators.size { part_of(wall.normal, hour) == 1 }
   claim allows(wall, change(flows, other))
 
   dot_of_change(wall.normal, flows, other)
