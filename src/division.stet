@@ -40,7 +40,9 @@ fn quotient(storm: Storm, hours: Size) -> Series? {
   for hour, reading in readings {
     var unexplained = reading.sub(storm.background).mul(denominator)
     for lag, term in terms {
-      if rain.get(hour - lag) is some(depth) { unexplained = unexplained.sub(depth.mul(term)) }
+      if rain.get(hour - lag) is some(depth) and not depth.is_zero() {
+        unexplained = unexplained.sub(depth.mul(term))
+      }
     }
 
     terms.push(divide_exactly(unexplained, rain[0]))

@@ -92,7 +92,9 @@ pub fn runoff(rain: [Integer], response: Series, hour: Int) -> Integer {
 
   var total = Integer.from_int(0)
   for lag, flow in response.numerators {
-    if rain.get(hour - lag) is some(depth) { total = total.add(depth.mul(flow)) }
+    if rain.get(hour - lag) is some(depth) and not depth.is_zero() {
+      total = total.add(depth.mul(flow))
+    }
   }
 
   total

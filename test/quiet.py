@@ -15,7 +15,7 @@ BACKGROUND = 5
 MAX_SECONDS = 5  # of processor time, on all cores together
 
 
-def run(rain, flow, rows, *options):
+def run(rain, flow, rows, *options, seconds=MAX_SECONDS):
     """Returns the report's lines for one storm, whose river then stays at its background."""
     lines = ["storm,hour,rain,flow"]
     for hour in range(rows):
@@ -26,7 +26,7 @@ def run(rain, flow, rows, *options):
         [os.environ["PROGRAM"], "-", f"-b{BACKGROUND}", *options],
         input="\n".join(lines),
         text=True,
-        preexec_fn=lambda: resource.setrlimit(resource.RLIMIT_CPU, (MAX_SECONDS, MAX_SECONDS)),
+        preexec_fn=lambda: resource.setrlimit(resource.RLIMIT_CPU, (seconds, seconds)),
     )
     return [" ".join(line.split()) for line in report.splitlines()]
 
@@ -44,7 +44,8 @@ latest = """
     ~0.0550 ~0.3931 ~0.8235 ~1.1261 ~1.0521 ~1.0763 ~1.0735 ~0.9084 ~0.7870 ~0.5510 ~0.5518 ~0.3990 ~0.3072
     ~0.2458 ~0.1626 ~0.1318 ~0.1003 ~0.0819 ~0.0561 ~0.0404 ~0.0276 ~0.0230 ~0.0161 ~0.0104
 """.split()
-assert run([1.8, 7.3, 9.8, 0.9, 3.3, 1.6], flow, 720, "--area=36") == [
+rain = [1.8, 7.3, 9.8, 0.9, 3.3, 1.6]
+assert run(rain, flow, 720, "--area=36") == [
     "Fit: approximate, by least total absolute error.",
     "Division didn't work: it leaves a remainder, so the readings disagree or the response is too short (see --hours).",
     "Note: several responses fit equally well. The earliest is chosen, and the latest is beside it.",
@@ -58,6 +59,9 @@ assert run([1.8, 7.3, 9.8, 0.9, 3.3, 1.6], flow, 720, "--area=36") == [
     "storm background readings missing error",
     "a 5.0000 720 0 0.7400",
 ]
+
+# The same storm, and a year of steady flow.
+assert run(rain, flow, 8760, "--area=36", seconds=4 * MAX_SECONDS)[-1] == "a 5.0000 8760 0 0.7400"
 
 # Two months of readings that all agree, with one missing.
 assert run([2, 1], [7, 14, 15, 12, 7, 5, None], 1440, "--area=36") == [
