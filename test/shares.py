@@ -8,6 +8,7 @@ import os
 import random
 import resource
 import subprocess
+from fractions import Fraction
 
 MAX_SLOWDOWN = 3
 
@@ -28,11 +29,12 @@ def make_storms(rng, count, wet_hours, hours):
     return storms
 
 
-def timed(storms, *options):
+def timed(storms, *options, gives_losses=False):
     """Returns the seconds of processor time that a run took, and its report."""
-    lines = ["storm,hour,rain,flow"]
-    for name, (rain, _, readings) in enumerate(storms):
-        lines += [f"s{name},{hour},{depth},{readings[hour]}" for hour, depth in enumerate(rain)]
+    lines = ["storm,hour,rain,flow,loss"]
+    for name, (rain, share, readings) in enumerate(storms):
+        loss = 1 - share if gives_losses else ""
+        lines += [f"s{name},{hour},{depth},{readings[hour]},{loss}" for hour, depth in enumerate(rain)]
 
     command = [os.environ["PROGRAM"], "-", "-b5", "--area=36", *options]
     before = resource.getrusage(resource.RUSAGE_CHILDREN).ru_utime
@@ -45,3 +47,18 @@ usual, _ = timed(storms, "--losses=constant")
 seconds, report = timed(storms, "--losses=proportional")
 assert "Leftover error (total ~511.8246)" in report
 assert seconds <= MAX_SLOWDOWN * usual, f"{seconds:.1f} s, against {usual:.1f} s"
+
+# The shares may be found, given with all of a float's digits, or already taken out of the rain.
+for count, wet_hours, hours in [(20, 12, 48), (40, 24, 36), (160, 6, 24)]:
+    storms = make_storms(random.Random(count), count, wet_hours, hours)
+    net_storms = [
+        ([Fraction(str(depth)) * Fraction(share).limit_denominator(1000) for depth in rain], 1, readings)
+        for rain, share, readings in storms
+    ]
+    usual, _ = timed(storms, "--losses=constant")
+    times = {
+        "found": timed(storms, "--losses=proportional")[0],
+        "given": timed(storms, "--losses=proportional", gives_losses=True)[0],
+        "net": timed(net_storms)[0],
+    }
+    assert max(times.values()) <= MAX_SLOWDOWN * usual, f"{count} storms: {times}, against {usual:.1f} s"
