@@ -2,6 +2,7 @@
 // its inverse times its determinant, which stays whole when a plane is replaced (Bareiss's method),
 // so no fraction ever has to be reduced.
 import big { Integer }
+import ./fractions { Fraction, divide_exactly, least_common_multiple }
 import ./series { Series }
 import ./vectors { Vector, add_multiple }
 
@@ -20,13 +21,16 @@ pub fn Corner.of_axes(dimensions: Size) -> Corner {
 }
 
 // Returns where the corner is, given the right side of every plane's equation.
-pub fn Corner.point(self, targets: [Integer]) -> Series {
+pub fn Corner.point(self, targets: [Fraction]) -> Series {
+  common = least_common_multiple(@edges.map(edge => targets[edge.plane].denominator))
   var numerators = List.filled(@edges.size, Integer.from_int(0))
   for edge in @edges {
-    add_multiple(edit numerators, targets[edge.plane], edge.direction)
+    target = targets[edge.plane]
+    whole = target.numerator.mul(divide_exactly(common, target.denominator))
+    add_multiple(edit numerators, whole, edge.direction)
   }
 
-  Series { numerators, denominator: @determinant }
+  Series { numerators, denominator: @determinant.mul(common) }
 }
 
 // Moves along one of the edges to a plane that crosses it.

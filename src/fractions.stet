@@ -111,6 +111,17 @@ pub fn divide_exactly(multiple: Integer, factor: Integer) -> Integer {
 
 pub fn gcd(a: Integer, b: Integer) -> Integer { a.magnitude.gcd(b.magnitude).to_integer() }
 
+pub fn least_common_multiple(numbers: [Integer]) -> Integer {
+  claim if numbers.all(number => number.value() > 0) { result.value() > 0 }
+
+  var multiple = Integer.from_int(1)
+  for number in numbers {
+    multiple = multiple.mul(divide_exactly(number, gcd(multiple, number)))
+  }
+
+  multiple
+}
+
 fn power_of_ten(exponent: Size) -> Integer { Integer.from_int(10).pow(exponent) }
 
 fn parse_digits(text: Str) -> Integer? {

@@ -1,6 +1,6 @@
 // Turns the user's fractions into whole numbers, by multiplying them all by one scale.
 import big { Integer }
-import ./fractions { Fraction, divide_exactly, gcd }
+import ./fractions { Fraction, divide_exactly, least_common_multiple }
 import ./ratios {
   at_most, equals, distance_over, is_over, order_over, plus_over, ratio, ratio_at, times,
   times_over, total, total_over,
@@ -59,12 +59,7 @@ pub spec fn are_scaled_storms(
 pub fn common_scale(amounts: [Fraction]) -> Integer {
   claim result.value() > 0
 
-  var scale = Integer.from_int(1)
-  for amount in amounts {
-    scale = scale.mul(divide_exactly(amount.denominator, gcd(scale, amount.denominator)))
-  }
-
-  scale
+  least_common_multiple(amounts.map(amount => amount.denominator))
 }
 
 pub fn amounts_in(record: Record) -> List<Fraction> {

@@ -11,7 +11,7 @@ import big { Integer }
 import random
 import ./corners { Corner, Edge }
 import ./equations { Equation }
-import ./fractions { Fraction, divide_exactly, gcd }
+import ./fractions { Fraction, divide_exactly, gcd, least_common_multiple }
 import ./series { Series, sum }
 import ./ties { Exit, Extreme, Kind, Tiebreak }
 import ./vectors { Vector, add_multiple }
@@ -23,10 +23,11 @@ const largest_nudge = 1 << 40
 // for each equation, for `bounds.least_error`.
 pub data Solution { earliest: Extreme, latest: Extreme, weights: Series }
 
-data Plane { kind: Kind, normal: Vector, target: Integer }
+// The responses whose dot product with `normal` is `target`. A reading's rain is `factor` times its
+// normal, so missing the target costs that many times as much.
+data Plane { kind: Kind, normal: Vector, target: Fraction, factor: Integer = Integer.from_int(1) }
 
-// The unknowns are the response's flows times `scale`. The rain has been divided by `common`.
-data Problem { hours: Size, planes: List<Plane>, scale: Integer, common: Integer }
+data Problem { hours: Size, planes: List<Plane> }
 
 // A way out of a corner, and how fast the error changes along it.
 data Move { edge: Size, direction: Vector, slope: Integer }
@@ -34,36 +35,31 @@ data Move { edge: Size, direction: Vector, slope: Integer }
 // Where a move meets a plane, and how fast it closes the gap.
 data Crossing { plane: Size, distance: Fraction, rate: Integer }
 
-fn Problem.new(equations: [Equation], hours: Size, volume: Fraction) -> Problem {
-  // A factor that all the rain shares would only lengthen every number in the search.
-  var common = Integer.from_int(0)
-  for equation in equations {
-    for _, depth in equation.rain.parts { common = gcd(common, depth) }
+// A corner's numbers are about as long as all of its normals together, so each normal is in lowest
+// terms. A storm's share of its rain, however long a fraction, then only shows in the factor.
+fn Plane.of_reading(at: Size, equation: Equation) -> Plane {
+  var factor = Integer.from_int(0)
+  for _, depth in equation.rain.parts { factor = gcd(factor, depth) }
+  if factor.is_zero() { factor = Integer.from_int(1) }
+
+  Plane {
+    kind: :reading(at),
+    normal: equation.rain.over(factor),
+    target: Fraction { numerator: equation.runoff, denominator: factor },
+    factor,
   }
+}
 
-  if common.is_zero() { common = Integer.from_int(1) }
-
+fn Problem.new(equations: [Equation], hours: Size, volume: Fraction) -> Problem {
   var planes = List.filled_by(hours, hour => Plane {
     kind: :floor(hour),
     normal: Vector.unit(hour),
-    target: Integer.from_int(0),
+    target: Fraction.whole(0),
   })
 
-  planes.push(Plane {
-    kind: :volume,
-    normal: Vector.ones(hours),
-    target: volume.numerator.mul(common),
-  })
-
-  for at, equation in equations {
-    planes.push(Plane {
-      kind: :reading(at),
-      normal: equation.rain.over(common),
-      target: equation.runoff.mul(volume.denominator),
-    })
-  }
-
-  Problem { hours, planes, scale: common.mul(volume.denominator), common }
+  planes.push(Plane { kind: :volume, normal: Vector.ones(hours), target: volume })
+  for at, equation in equations { planes.push(Plane.of_reading(at, equation)) }
+  Problem { hours, planes }
 }
 
 // The response whose whole volume arrives in the first hour.
@@ -74,13 +70,14 @@ fn Problem.first_corner(self) -> Corner {
   corner
 }
 
-// Returns how far the corner falls short of each plane's target, times its determinant.
-fn Problem.gaps(self, corner: Corner, targets: [Integer]) -> List<Integer> {
+// Returns how far the corner falls short of each plane's target, times the denominators of that
+// target and of the corner's point.
+fn Problem.gaps(self, corner: Corner, targets: [Fraction]) -> List<Integer> {
   point = corner.point(targets)
-  List.filled_by(
-    @planes.size,
-    at => targets[at].mul(point.denominator).sub(@planes[at].normal.dot(point.numerators)),
-  )
+  List.filled_by(@planes.size, at => {
+    reached = @planes[at].normal.dot(point.numerators)
+    targets[at].numerator.mul(point.denominator).sub(reached.mul(targets[at].denominator))
+  })
 }
 
 // Returns, for each edge, how fast it lowers the error of the readings that the corner misses.
@@ -88,7 +85,7 @@ fn Problem.gains(self, corner: Corner, gaps: [Integer]) -> List<Integer> {
   var pull = List.filled(@hours, Integer.from_int(0))
   for at, plane in @planes {
     if plane.kind is not :reading(_) { continue }
-    add_multiple(edit pull, Integer.from_int(gaps[at].sign()), plane.normal)
+    add_multiple(edit pull, plane.factor.mul_int(gaps[at].sign()), plane.normal)
   }
 
   corner.edges.map(edge => edge.direction.dot(pull))
@@ -137,7 +134,7 @@ fn Problem.best_move(self, corner: Corner, gaps: [Integer], tiebreak: Tiebreak) 
       :reading(_) => Move {
         edge: at,
         direction: edge.direction.times(Integer.from_int(if gain.sign() < 0 { -1 } else { 1 })),
-        slope: corner.determinant.sub(gain.abs()),
+        slope: corner.determinant.mul(@planes[edge.plane].factor).sub(gain.abs()),
       }
     }
 
@@ -158,7 +155,11 @@ fn Problem.end_of(self, move: Move, gaps: [Integer]) -> Size {
   for at, plane in @planes {
     rate = plane.normal.dot(direction).mul_int(gaps[at].sign())
     if rate.sign() <= 0 { continue }
-    distance = Fraction { numerator: gaps[at].abs(), denominator: rate }
+    distance = Fraction {
+      numerator: gaps[at].abs(),
+      denominator: rate.mul(plane.target.denominator),
+    }
+
     crossings.push(Crossing { plane: at, distance, rate })
   }
 
@@ -167,8 +168,9 @@ fn Problem.end_of(self, move: Move, gaps: [Integer]) -> Size {
     crossing = ahead.pop(is_nearer) else panic("the volume is fixed, so some flow falls to zero")
 
     // Past a reading, its error grows as fast as it was shrinking.
-    slope = slope.add(crossing.rate.mul_int(2))
-    if @planes[crossing.plane].kind is :floor(_) or slope.sign() >= 0 { return crossing.plane }
+    plane = @planes[crossing.plane]
+    slope = slope.add(crossing.rate.mul(plane.factor).mul_int(2))
+    if plane.kind is :floor(_) or slope.sign() >= 0 { return crossing.plane }
   }
 }
 
@@ -178,7 +180,7 @@ fn Problem.end_of(self, move: Move, gaps: [Integer]) -> Size {
 fn Problem.descend(
   self,
   edit corner: Corner,
-  nudged: [Integer],
+  nudged: [Fraction],
   tiebreak: Tiebreak,
 ) -> List<Integer>? {
   loop {
@@ -198,32 +200,36 @@ fn Problem.descend(
   }
 }
 
-fn Problem.targets(self) -> List<Integer> { @planes.map(plane => plane.target) }
+fn Problem.targets(self) -> List<Fraction> { @planes.map(plane => plane.target) }
 
-// The check sees the rain undivided, which makes each reading's normal `common` times as long, so
-// the other planes' edges are lengthened to match.
-fn Problem.exit_along(self, edge: Edge) -> Exit {
-  kind = @planes[edge.plane].kind
-  if kind is :reading(_) { return Exit { kind, direction: edge.direction } }
-  Exit { kind, direction: edge.direction.times(@common) }
+fn Problem.common_factor(self, corner: Corner) -> Integer {
+  least_common_multiple(corner.edges.map(edge => @planes[edge.plane].factor))
 }
 
+// The check sees the rain undivided, so each edge is shortened by its plane's factor.
 fn Problem.response_at(self, corner: Corner) -> Extreme {
-  point = corner.point(@targets())
-  Extreme {
-    flows: Series { numerators: point.numerators, denominator: point.denominator.mul(@scale) },
-    exits: corner.edges.map(edge => @exit_along(edge)),
-  }
+  common = @common_factor(corner)
+  exits = corner.edges.map(edge => {
+    plane = @planes[edge.plane]
+    Exit { kind: plane.kind, direction: edge.direction.times(divide_exactly(common, plane.factor)) }
+  })
+
+  Extreme { flows: corner.point(@targets()), exits }
 }
 
 // A reading that the best corner misses weighs 1 or -1, by its side. Those that it matches weigh
 // whatever balances the others.
 fn Problem.weights(self, corner: Corner, gaps: [Integer]) -> Series {
-  var weights = gaps.map(gap => corner.determinant.mul_int(gap.sign()))
-  for at, gain in @gains(corner, gaps) { weights[corner.edges[at].plane] = gain.neg() }
+  common = @common_factor(corner)
+  full = corner.determinant.mul(common)
+  var weights = gaps.map(gap => full.mul_int(gap.sign()))
+  for at, gain in @gains(corner, gaps) {
+    plane = corner.edges[at].plane
+    weights[plane] = gain.neg().mul(divide_exactly(common, @planes[plane].factor))
+  }
 
   first_reading = @hours + 1
-  Series { numerators: weights.split_off(first_reading), denominator: corner.determinant }
+  Series { numerators: weights.split_off(first_reading), denominator: full }
 }
 
 // Searches with the targets magnified by 2^precision, which makes the nudges that much smaller.
@@ -234,7 +240,7 @@ fn Problem.search(self, precision: Size) -> Solution? {
   // response's reach, so the search never stops at it, and a long, quiet record adds no steps.
   nudged = @planes.map(plane => {
     nudge = if plane.kind is :reading(_) { 1 + rng.below(largest_nudge) } else { 0 }
-    plane.target.shl(precision).sub_int(nudge)
+    Fraction { ..plane.target, numerator: plane.target.numerator.shl(precision).sub_int(nudge) }
   })
 
   var corner = @first_corner()

@@ -14,6 +14,11 @@ test "two storms that agree outvote one that doesn't" {
   expect solved([good, storm_of([4, 0, 0], [0, 0, 90]), good], 3) == ("1/4 1/2 1/4", "1/4 1/2 1/4")
 }
 
+test "a storm with more rain outweighs two with less, though their rain has the same shape" {
+  light = storm_of([2, 0], [0, 2])
+  expect solved([light, storm_of([5, 0], [4, 1]), light], 2) == ("4/5 1/5", "4/5 1/5")
+}
+
 test "a flow stops at zero when the readings pull it lower" {
   expect solved([storm_of([4, 0, 0], [8, 2, 6], background: 5)], 3) == ("3/4 0 1/4", "3/4 0 1/4")
 }
