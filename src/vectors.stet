@@ -82,5 +82,13 @@ pub fn add_multiple(edit totals: List<Integer>, factor: Integer, vector: Vector)
   }
 
   if factor.is_zero() { return }
-  for axis, part in vector.parts { totals[axis] = totals[axis].add(factor.mul(part)) }
+  for axis, part in vector.parts {
+    invariant every at, total in totals {
+      total.value()
+        == (old totals)[at].value()
+          + if _rest.has(at) { 0 } else { factor.value() * part_of(vector, at) }
+    }
+
+    totals[axis] = totals[axis].add(factor.mul(part))
+  }
 }
