@@ -67,6 +67,11 @@ pub proof fn plus_over(a: Ratio, b: Ratio, m: Int, n: Int, scale: Int) {
   claim is_over(plus(a, b), m + n, scale)
 }
 
+pub proof fn minus_over(a: Ratio, b: Ratio, m: Int, n: Int, scale: Int) {
+  require is_over(a, m, scale), is_over(b, n, scale)
+  claim is_over(minus(a, b), m - n, scale)
+}
+
 pub proof fn times_over(a: Ratio, b: Ratio, m: Int, n: Int, a_scale: Int, b_scale: Int) {
   require is_over(a, m, a_scale), is_over(b, n, b_scale)
   claim is_over(times(a, b), m * n, a_scale * b_scale)

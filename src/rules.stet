@@ -4,7 +4,7 @@
 // Where a record is passed with a background, that's the river's, for a record without its own.
 import ./fractions { Fraction }
 import ./ratios {
-  Ratio, at_most, distance, equals, plus, ratio, ratio_at, times, total, total_over, zero,
+  Ratio, at_most, distance, equals, minus, plus, ratio, ratio_at, times, total, total_over, zero,
 }
 import ./records { Record }
 import ./responses { is_allowed }
@@ -48,6 +48,34 @@ pub spec fn storm_error(record: Record, background: Fraction, response: Series) 
 
 pub spec fn total_error(records: [Record], background: Fraction, response: Series) -> Ratio {
   total(records.map(record => storm_error(record, background, response)))
+}
+
+// The hour's reading less the background. An hour with no reading counts for nothing.
+pub spec fn observed_in(record: Record, background: Fraction, hour: Int) -> Ratio {
+  if not (0 <= hour < record.flow.size) { return zero() }
+  reading = record.flow[hour] else return zero()
+  minus(ratio(reading), ratio(record.background else background))
+}
+
+// The modeled flow less the background, if the hour has a reading.
+pub spec fn modeled_in(record: Record, background: Fraction, response: Series, hour: Int) -> Ratio {
+  if not (0 <= hour < record.flow.size) or record.flow[hour] is none { return zero() }
+  level = record.background else background
+  minus(flow_in(record.rain, level, response, hour), ratio(level))
+}
+
+// The two differ by more than a tenth of the modeled one, and that isn't 0.
+pub spec fn is_off_by_a_tenth(observed: Ratio, modeled: Ratio) -> Bool {
+  not equals(modeled, zero())
+    and not at_most(distance(observed, modeled), times(modeled, Ratio { above: 1, below: 10 }))
+}
+
+pub spec fn is_unbalanced(record: Record, background: Fraction, response: Series) -> Bool {
+  hours = range_list(0, record.flow.size)
+  is_off_by_a_tenth(
+    total(hours.map(hour => observed_in(record, background, hour))),
+    total(hours.map(hour => modeled_in(record, background, response, hour))),
+  )
 }
 
 // No response of the same length and volume has less error.

@@ -2,8 +2,8 @@
 import big { Integer }
 import ./fractions { Fraction, divide_exactly, least_common_multiple }
 import ./ratios {
-  at_most, equals, distance_over, is_over, order_over, plus_over, ratio, ratio_at, times,
-  times_over, total, total_over,
+  at_most, equals, distance, distance_over, is_over, minus_over, order_over, plus_over, Ratio,
+  ratio, ratio_at, times, times_over, total, total_over,
 }
 import ./records { Record }
 import ./fitting { is_closest, ties_with }
@@ -11,8 +11,8 @@ import ./responses { is_allowed }
 import ./rules
 import ./series { Series }
 import ./storms {
-  Storm, error_of_all, hour_error, follows_rain, is_covered, is_read_after_rain, rain_in,
-  reproduces, runoff_of, storm_error,
+  RunoffSums, Storm, are_sums_of, are_unbalanced, observed_in, modeled_in, error_of_all, hour_error,
+  follows_rain, is_covered, is_read_after_rain, rain_in, reproduces, runoff_of, storm_error,
 }
 
 part proofs/scaling

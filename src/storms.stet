@@ -141,7 +141,26 @@ pub fn is_exact(storms: [Storm], response: Series) -> Bool {
 // The runoff in a storm's readings, and the runoff that a response gives in the same hours.
 pub data RunoffSums { observed: Integer, modeled: Integer }
 
+pub spec fn observed_in(storm: Storm, response: Series, hour: Int) -> Int {
+  if not (0 <= hour < storm.flow.size) { return 0 }
+  reading = storm.flow[hour] else return 0
+  (reading.value() - storm.background.value()) * response.denominator.value()
+}
+
+pub spec fn modeled_in(storm: Storm, response: Series, hour: Int) -> Int {
+  if not (0 <= hour < storm.flow.size) or storm.flow[hour] is none { return 0 }
+  runoff_of(storm.rain, response, hour)
+}
+
+pub spec fn are_sums_of(sums: RunoffSums, storm: Storm, response: Series) -> Bool {
+  hours = range_list(0, storm.flow.size)
+  sums.observed.value() == hours.sum(hour => observed_in(storm, response, hour))
+    and sums.modeled.value() == hours.sum(hour => modeled_in(storm, response, hour))
+}
+
 pub fn Storm.runoff_sums(self, response: Series) -> RunoffSums {
+  claim are_sums_of(result, self, response)
+
   var observed = Integer.from_int(0), modeled = Integer.from_int(0)
   for hour, flow in @flow {
     reading = flow else continue
@@ -153,7 +172,14 @@ pub fn Storm.runoff_sums(self, response: Series) -> RunoffSums {
 }
 
 // The sums differ by more than a tenth of the modeled one, and that isn't 0.
+pub spec fn are_unbalanced(sums: RunoffSums) -> Bool {
+  excess = sums.observed.value() - sums.modeled.value()
+  sums.modeled.value() != 0 and 10 * max(excess, -excess) > sums.modeled.value()
+}
+
 pub fn RunoffSums.is_unbalanced(self) -> Bool {
+  claim result == are_unbalanced(self)
+
   not @modeled.is_zero() and @observed.sub(@modeled).abs().mul_int(10).compare(@modeled) > 0
 }
 

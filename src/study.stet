@@ -10,7 +10,9 @@ import ./scaling {
   amounts_in, are_scaled_storms, common_scale, is_scaled_storm, scaled, scaled_storms,
 }
 import ./series { Series, sum }
-import ./storms { RunoffSums, Storm, is_covered, is_read_after_rain, predict, rain_in, total_error }
+import ./storms {
+  RunoffSums, Storm, are_unbalanced, is_covered, is_read_after_rain, predict, rain_in, total_error,
+}
 
 part proofs/study
 
@@ -117,9 +119,39 @@ fn balance_of(sums: [RunoffSums]) -> Balance {
   if observed.mul_int(2).compare(modeled) < 0 { :far_less } else { :similar }
 }
 
+// The names of the unbalanced storms among the first `count`.
+pub spec fn unbalanced_to(
+  records: [Record],
+  background: Fraction,
+  response: Series,
+  count: Int,
+) -> [Text] {
+  if not (0 < count <= records.size) { return [] }
+  earlier = unbalanced_to(records, background, response, count - 1)
+  last = records[count - 1]
+  if rules.is_unbalanced(last, background, response) { earlier + [last.name] } else { earlier }
+}
+
 fn unbalanced_in(records: [Record], sums: [RunoffSums]) -> List<Text> {
+  proved require sums.size == records.size
+  claim every background: Fraction, response: Series {
+    if every at, record in records {
+      are_unbalanced(sums[at]) == rules.is_unbalanced(record, background, response)
+    } {
+      result == unbalanced_to(records, background, response, records.size)
+    }
+  }
+
   var names = List<Text>()
   for at, record in records {
+    invariant every background: Fraction, response: Series {
+      if every done in 0..at {
+        are_unbalanced(sums[done]) == rules.is_unbalanced(records[done], background, response)
+      } {
+        names == unbalanced_to(records, background, response, at)
+      }
+    }
+
     if sums[at].is_unbalanced() { names.push(record.name) }
   }
 
@@ -254,6 +286,12 @@ pub fn study(records: [Record], question: Question) -> Findings {
     )
   }
 
+  // The storms that ran off unlike the fitted response are named, in order, and no others.
+  claim if succeeds {
+    result.unbalanced
+      == unbalanced_to(records, question.background, result.fit.response.flows, records.size)
+  }
+
   // The verdict can't contradict the total.
   claim if succeeds {
     result.fit.is_exact == (result.total_error.numerator.value() == 0)
@@ -308,6 +346,12 @@ pub fn study(records: [Record], question: Question) -> Findings {
   )
 
   sums = storms.map(storm => storm.runoff_sums(response))
+  prove every at, record in records {
+    are_unbalanced(sums[at]) == rules.is_unbalanced(record, question.background, response)
+  } by {
+    scaling.balance_carries_over(sums[at], storms[at], record, question.background, scale, response)
+  }
+
   Findings {
     fit,
     leftovers: leftovers_for(records, storms, scale, response),

@@ -117,6 +117,96 @@ pub proof fn storm_carries_over(
   total_over(terms, parts, scale.value() * response.denominator.value())
 }
 
+proof fn runoff_carries_over(
+  storm: Storm,
+  record: Record,
+  background: Fraction,
+  scale: Integer,
+  response: Series,
+  hour: Int,
+) {
+  require scale.value() > 0,
+    is_scaled_storm(storm, record, background, scale),
+    0 <= hour < storm.flow.size
+
+  spec both = scale.value() * response.denominator.value()
+  claim is_over(
+    rules.observed_in(record, background, hour),
+    observed_in(storm, response, hour),
+    both,
+  )
+  claim is_over(
+    rules.modeled_in(record, background, response, hour),
+    modeled_in(storm, response, hour),
+    both,
+  )
+
+  if (record.flow[hour], storm.flow[hour]) is (some(reading), some(number)) {
+    below = response.denominator.value()
+    level = record.background else background
+    steady = storm.background.value() * below
+    minus_over(ratio(reading), ratio(level), number.value() * below, steady, both)
+    flow_carries_over(storm.rain, storm.background, record.rain, level, scale, response, hour)
+    minus_over(
+      rules.flow_in(record.rain, level, response, hour),
+      ratio(level),
+      steady + runoff_of(storm.rain, response, hour),
+      steady,
+      both,
+    )
+  }
+}
+
+proof fn tenth_carries_over(sums: RunoffSums, observed: Ratio, modeled: Ratio, scale: Int) {
+  require is_over(observed, sums.observed.value(), scale),
+    is_over(modeled, sums.modeled.value(), scale)
+  claim rules.is_off_by_a_tenth(observed, modeled) == are_unbalanced(sums)
+
+  excess = sums.observed.value() - sums.modeled.value()
+  tenth = Ratio { above: 1, below: 10 }
+  distance_over(observed, modeled, sums.observed.value(), sums.modeled.value(), scale)
+  times_over(modeled, tenth, sums.modeled.value(), 1, scale, 10)
+  order_over(
+    distance(observed, modeled),
+    times(modeled, tenth),
+    max(excess, -excess),
+    sums.modeled.value(),
+    scale,
+    scale * 10,
+  )
+  prove (modeled.above == 0) == (sums.modeled.value() == 0)
+  prove (max(excess, -excess) * (scale * 10) <= sums.modeled.value() * scale)
+    == (10 * max(excess, -excess) <= sums.modeled.value())
+}
+
+pub proof fn balance_carries_over(
+  sums: RunoffSums,
+  storm: Storm,
+  record: Record,
+  background: Fraction,
+  scale: Integer,
+  response: Series,
+) {
+  require scale.value() > 0, is_scaled_storm(storm, record, background, scale)
+  require are_sums_of(sums, storm, response)
+  claim rules.is_unbalanced(record, background, response) == are_unbalanced(sums)
+
+  both = scale.value() * response.denominator.value()
+  hours = range_list(0, record.flow.size)
+  observed = hours.map(hour => rules.observed_in(record, background, hour))
+  modeled = hours.map(hour => rules.modeled_in(record, background, response, hour))
+  prove every hour in 0..hours.size {
+    is_over(observed[hour], observed_in(storm, response, hour), both)
+      and is_over(modeled[hour], modeled_in(storm, response, hour), both)
+  } by {
+    runoff_carries_over(storm, record, background, scale, response, hour)
+  }
+
+  total_over(observed, hours.map(hour => observed_in(storm, response, hour)), both)
+  total_over(modeled, hours.map(hour => modeled_in(storm, response, hour)), both)
+  tenth_carries_over(sums, total(observed), total(modeled), both)
+}
+
 pub proof fn all_carry_over(
   storms: [Storm],
   records: [Record],
