@@ -93,6 +93,28 @@ pub spec fn runoff_to(flow: [Fraction?], background: Fraction, first: Int, hours
   plus(runoff_to(flow, background, first, hours - 1), rise)
 }
 
+// In those same hours, the flow's total above the background, and its total below it.
+pub spec fn above_to(flow: [Fraction?], background: Fraction, first: Int, hours: Int) -> Ratio {
+  if hours <= 0 { return zero() }
+  level = bridged_in(flow, background, first + hours - 1)
+  plus(above_to(flow, background, first, hours - 1), beyond(level, ratio(background)))
+}
+
+pub spec fn below_to(flow: [Fraction?], background: Fraction, first: Int, hours: Int) -> Ratio {
+  if hours <= 0 { return zero() }
+  level = bridged_in(flow, background, first + hours - 1)
+  plus(below_to(flow, background, first, hours - 1), beyond(ratio(background), level))
+}
+
+// From `first` on, the total below the background is more than a tenth of the total above it.
+pub spec fn falls_low(flow: [Fraction?], background: Fraction, first: Int) -> Bool {
+  hours = flow.size - first
+  not at_most(
+    below_to(flow, background, first, hours),
+    times(above_to(flow, background, first, hours), Ratio { above: 1, below: 10 }),
+  )
+}
+
 // The last reading is further above the background than a tenth of this hour's, if it has one.
 pub spec fn ends_above_tenth(flow: [Fraction?], background: Fraction, hour: Int) -> Bool {
   if not (0 <= hour < flow.size) { return true }

@@ -44,7 +44,8 @@ pub fn NoLastReading.message(self) -> Text {
 // The loss is the given one, or 0 without rain, or else the one that the storm's runoff depth
 // gives.
 pub spec fn is_loss_of(loss: Loss, record: Record, question: Question, method: LossMethod) -> Bool {
-  is_unmeasured = loss.bridged == 0 and not loss.exceeds_rain and not loss.ends_high
+  is_unmeasured =
+    loss.bridged == 0 and not loss.exceeds_rain and not loss.ends_high and not loss.falls_low
   if record.loss is some(given) { return is_unmeasured and loss.amount == given }
   if not has_rain(record) { return is_unmeasured and equals(ratio(loss.amount), zero()) }
 
@@ -56,6 +57,7 @@ pub spec fn is_loss_of(loss: Loss, record: Record, question: Question, method: L
       and loss.bridged == record.flow[first..].count(reading => reading is none)
       and loss.exceeds_rain == (not at_most(depth, sum_of_all(record.rain)))
       and loss.ends_high == loss_rules.ends_high(record.flow, background, first)
+      and loss.falls_low == loss_rules.falls_low(record.flow, background, first)
   }
 }
 

@@ -1,8 +1,13 @@
 // Measures how much of a storm ran off, from its readings alone.
 import big { Integer }
 import ./fractions { Fraction, add_up }
-import ./loss_rules { bridged_in, on_line, reading_after, reading_before, reading_in, runoff_to }
-import ./ratios { equals, equals_through, minus, ratio, same_plus, sum_of_all, sum_to }
+import ./loss_rules {
+  above_to, below_to, bridged_in, on_line, reading_after, reading_before, reading_in, runoff_to,
+}
+import ./ratios {
+  Ratio, at_most, beyond, equals, equals_through, minus, ratio, same_beyond, same_order, same_plus,
+  sum_of_all, sum_to, times,
+}
 
 part proofs/runoff
 
@@ -62,10 +67,23 @@ fn ends_high(flow: [Fraction?], background: Fraction, first: Size, last: Fractio
   true
 }
 
-// The rises' total below zero is more than a tenth of their total above it.
-fn falls_low(rises: [Fraction]) -> Bool {
-  above = add_up(rises.map(rise => rise.beyond(Fraction.whole(0))))
-  below = add_up(rises.map(rise => Fraction.whole(0).beyond(rise)))
+// `levels` is the flow with its gaps bridged.
+fn falls_low(flow: [Fraction?], background: Fraction, first: Size, levels: [Fraction]) -> Bool {
+  proved require levels.size == flow.size, are_bridged(levels, flow, background)
+  claim result == loss_rules.falls_low(flow, background, first)
+
+  rises = levels[first..].map(level => level.beyond(background))
+  falls = levels[first..].map(level => background.beyond(level))
+  above = add_up(rises)
+  below = add_up(falls)
+
+  spec true_above = above_to(flow, background, first, rises.size)
+  spec true_below = below_to(flow, background, first, rises.size)
+  proof sides_add_up(rises, falls, levels, flow, background, first, rises.size)
+  proof equals_through(ratio(above), sum_of_all(rises), true_above)
+  proof equals_through(ratio(below), sum_of_all(falls), true_below)
+  proof same_tenth(ratio(below), ratio(above), true_below, true_above)
+
   below.compare(above.over(Integer.from_int(10))) > 0
 }
 
@@ -81,6 +99,7 @@ pub fn measure(flow: [Fraction?], background: Fraction, first: Size) -> Runoff? 
 
   claim if result is some(runoff) {
     runoff.ends_high == loss_rules.ends_high(flow, background, first)
+      and runoff.falls_low == loss_rules.falls_low(flow, background, first)
   }
 
   last = try flow[flow.size - 1]
@@ -98,6 +117,6 @@ pub fn measure(flow: [Fraction?], background: Fraction, first: Size) -> Runoff? 
     total,
     bridged: flow[first..].count(reading => reading is none),
     ends_high: ends_high(flow, background, first, last),
-    falls_low: falls_low(rises),
+    falls_low: falls_low(flow, background, first, levels),
   }
 }

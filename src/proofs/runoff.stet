@@ -43,3 +43,57 @@ proof fn rises_add_up(
     )
   }
 }
+
+proof fn sides_add_up(
+  rises: [Fraction],
+  falls: [Fraction],
+  levels: [Fraction],
+  flow: [Fraction?],
+  background: Fraction,
+  first: Int,
+  hours: Int,
+) {
+  require are_bridged(levels, flow, background),
+    first >= 0,
+    first + rises.size == levels.size,
+    0 <= hours <= rises.size == falls.size
+  require every at, rise in rises {
+    ratio(rise) == beyond(ratio(levels[first + at]), ratio(background))
+  }
+
+  require every at, fall in falls {
+    ratio(fall) == beyond(ratio(background), ratio(levels[first + at]))
+  }
+
+  claim equals(sum_to(rises, hours), above_to(flow, background, first, hours))
+  claim equals(sum_to(falls, hours), below_to(flow, background, first, hours))
+
+  if hours > 0 {
+    last = hours - 1
+    level = bridged_in(flow, background, first + last)
+    sides_add_up(rises, falls, levels, flow, background, first, last)
+    same_beyond(ratio(levels[first + last]), ratio(background), level, ratio(background))
+    same_beyond(ratio(background), ratio(levels[first + last]), ratio(background), level)
+    same_plus(
+      sum_to(rises, last),
+      ratio(rises[last]),
+      above_to(flow, background, first, last),
+      beyond(level, ratio(background)),
+    )
+    same_plus(
+      sum_to(falls, last),
+      ratio(falls[last]),
+      below_to(flow, background, first, last),
+      beyond(ratio(background), level),
+    )
+  }
+}
+
+proof fn same_tenth(a: Ratio, b: Ratio, c: Ratio, d: Ratio) {
+  require equals(a, c), equals(b, d)
+
+  spec tenth = Ratio { above: 1, below: 10 }
+  claim at_most(a, times(b, tenth)) == at_most(c, times(d, tenth))
+
+  same_order(a, times(b, tenth), c, times(d, tenth))
+}
