@@ -73,6 +73,8 @@ proof fn sides_add_up(
     level = bridged_in(flow, background, first + last)
     sides_add_up(rises, falls, levels, flow, background, first, last)
     same_beyond(ratio(levels[first + last]), ratio(background), level, ratio(background))
+
+    // A fall mirrors a rise.
     same_beyond(ratio(background), ratio(levels[first + last]), ratio(background), level)
     same_plus(
       sum_to(rises, last),

@@ -147,13 +147,6 @@ proof fn runoff_carries_over(
     steady = storm.background.value() * below
     minus_over(ratio(reading), ratio(level), number.value() * below, steady, both)
     flow_carries_over(storm.rain, storm.background, record.rain, level, scale, response, hour)
-    minus_over(
-      rules.flow_in(record.rain, level, response, hour),
-      ratio(level),
-      steady + runoff_of(storm.rain, response, hour),
-      steady,
-      both,
-    )
   }
 }
 
@@ -165,7 +158,6 @@ proof fn tenth_carries_over(sums: RunoffSums, observed: Ratio, modeled: Ratio, s
   excess = sums.observed.value() - sums.modeled.value()
   tenth = Ratio { above: 1, below: 10 }
   distance_over(observed, modeled, sums.observed.value(), sums.modeled.value(), scale)
-  times_over(modeled, tenth, sums.modeled.value(), 1, scale, 10)
   order_over(
     distance(observed, modeled),
     times(modeled, tenth),
@@ -174,9 +166,6 @@ proof fn tenth_carries_over(sums: RunoffSums, observed: Ratio, modeled: Ratio, s
     scale,
     scale * 10,
   )
-  prove (modeled.above == 0) == (sums.modeled.value() == 0)
-  prove (max(excess, -excess) * (scale * 10) <= sums.modeled.value() * scale)
-    == (10 * max(excess, -excess) <= sums.modeled.value())
 }
 
 pub proof fn balance_carries_over(
