@@ -64,8 +64,8 @@ storm is still running off, give both storms one name, and the fit will separate
 | `--smooth` | a [smoothed](#smoothing) response, with its errors and its prediction, beside the fitted one |
 | `--fractions` | exact fractions, in place of four decimal places with `~` on what's rounded |
 
-Give `--hours` if the river never settles before more rain falls or the record ends, or if the records
-have dry spells that are much longer than the response.
+Give `--hours` if the river never settles before more rain falls or the record ends, or if it stays
+above its background through dry spells that are much longer than the response.
 
 The exit code is 0 for a fit, exact or not, 1 for records that can't be used, 2 for a wrong option
 or an unreadable file, and 3 if the output was lost.
@@ -76,15 +76,19 @@ the modeled runoff. Otherwise each storm is checked by itself. Over its hours th
 flow less its background is summed, and so is the runoff that the fitted response gives. A note names
 the storm if the sums differ by more than a tenth of the modeled one, unless that's 0. This uses the
 earliest response in a tie, never the smoothed one, and net rain with `--losses`. **A smaller mistake
-gets no note, and can still move the peak:** `--area 39` for 36 raises the response's peak above from 4
-to 4.8333.
+gets no note, and can still move the peak:** in the first example, `--area 39` raises the predicted
+peak from 15 to 16.25.
 
 In a tie, the earliest and the latest response aren't the ends of a range. Another that ties may have
 a higher peak than both, and so may its prediction.
 
-Division is quick. On four cores, fitting twenty storms that disagree took 2 seconds for a response
-of 48 hours, 5 for 72 hours, 20 for 120 and 200 for 240. Rain with 17 digits takes about ten times
-as long as rain with one decimal place.
+Division is quick. On four cores, fitting twenty storms that disagree took half a second for a
+response of 48 hours, 1.5 seconds for 72 hours, 6 for 120 and 70 for 240. Rain with 17 digits takes
+about three times as long as rain with one decimal place.
+
+Hours at or below the background add little. One storm and two months of them take under a second,
+with or without gaps, and a year takes 2 to 5 seconds. But a month of steady flow just above the
+background is fitted as runoff, and without `--hours` that takes several minutes.
 
 ## Losses
 Much of the rain in a gauge never runs off. With `--losses`, the `rain` column and `--predict` are
@@ -147,17 +151,17 @@ A loss is only as good as that sum:
 - **Flow below the background** counts as minus, so a long tail just under it can cancel a storm. A
   note names the storm if, over the hours in the sum, bridged ones included, their total below the
   background is more than a tenth of their total above it. A storm with no gauge rain, or a given loss,
-  isn't named. A smaller mistake gets no note, and can still move the peak.
+  isn't named. Here too, a smaller mistake gets no note, and can still move the peak.
 - **A volume or background that's too large** also makes the losses too large, and there may be no
   note, since the net rain is made to match the runoff.
 
-Losses are quick to find, but the fit is slower when the net rain has long fractions. On four cores,
-twenty storms that disagree took:
+Losses are quick to find, and slow the fit only a little. On four cores, storms that disagree took:
 
-| Response | Net rain given | `initial` | `constant` | `proportional` |
-|-|-|-|-|-|
-| 48 hours | 1 s | 1 s | 2 s | 10 s |
-| 72 hours | 3 s | 4 s | 12 s | 60 s |
+| Storms | Response | Net rain given | `initial` | `constant` | `proportional` |
+|-|-|-|-|-|-|
+| 20 | 48 hours | 0.4 s | 0.4 s | 0.5 s | 0.5 s |
+| 20 | 72 hours | 1.2 s | 1.0 s | 1.6 s | 1.5 s |
+| 80 | 48 hours | 1.7 s | 1.2 s | 2.1 s | 2.6 s |
 
 ## Smoothing
 Noisy readings give a saw-toothed response. `--smooth` shows a smoothed one beside it, in which each
@@ -213,6 +217,8 @@ are about the net rain.
 - A storm's leftover error is the sum of the distances from its readings to the flow that its rain,
   its background and the response give. The total is the sum of those errors, and the counts of
   readings and missing ones are right.
+- The storms that are found to have run off over a tenth more or less than modeled are exactly those
+  that the rule above gives, in order.
 - A missing reading adds nothing to any error, including the one that's minimized.
 - A prediction is `--background` plus the response to each hour's rain, until all of it has run off.
   It's never below `--background`. The same goes for the latest response's prediction, in a tie.
@@ -229,8 +235,8 @@ are about the net rain.
   depth, with gaps bridged as above and a negative depth taken as 0. It's 0 if there's no rain, or if
   the depth is more than the rain.
 - For a storm with rain and no given loss, the count of bridged hours is right, and so is whether it ran
-  off more than its rain or ends high. Other storms aren't checked: they show 0 bridged hours and get
-  neither note, whatever their readings.
+  off more than its rain, ends high or falls well below its background. Other storms aren't checked:
+  they show 0 bridged hours and get none of those three notes, whatever their readings.
 - Records are refused for a missing last reading if, and only if, a storm with rain and no given loss
   has one.
 
@@ -264,8 +270,9 @@ If one of those checks failed, the program would panic and print no response.
 - that the default length is no longer than it has to be, and the refusals in other cases
 - with `--losses`: that the search for a loss ends, that the new rain's default loss is the median,
   that storms with net rain aren't refused for having none, and that the fit is handed the net rain
-- the report: that it shows the fractions it's given, how it rounds them, its notes and its reason
-  why division didn't work, and that `--smooth` only adds columns to it
+- the report: that it shows the fractions it's given, how it rounds them, which notes it prints,
+  that they name the storms that were found, its reason why division didn't work, and that `--smooth`
+  only adds columns to it
 
 The claims on the fit and on smoothing are those of `study` and `smoothing_only_adds` in
 [src/study.stet](src/study.stet), in terms that [src/rules.stet](src/rules.stet) defines. Those on losses
@@ -278,3 +285,5 @@ record, and on 512 more for each method of losses, all with and without `--smoot
 its ties for responses of up to 12 hours. Responses of 72 hours are audited without it.
 [test/pace.py](test/pace.py) checks that a wrong volume or background doesn't slow the fit much.
 [test/gauge.py](test/gauge.py) checks that twenty storms' gauge rain gives the same fit as their net rain.
+[test/quiet.py](test/quiet.py) holds long, quiet records to a few seconds, and
+[test/shares.py](test/shares.py) holds proportional losses to three times as long as constant ones.
