@@ -116,11 +116,14 @@ fn Move.steepness(self) -> Fraction {
 }
 
 // Settling the hours in order keeps a tiebreak short, since a change in one hour undoes what was
-// gained in later ones. Of equally steep moves the last wins, so that spare volume crosses a quiet
-// stretch in one step, and not hour by hour.
+// gained in later ones.
 fn Move.beats(self, other: Move) -> Bool {
   if @rank() != other.rank() { return @rank() < other.rank() }
-  @steepness().compare(other.steepness()) >= 0
+  order = @steepness().compare(other.steepness())
+
+  // In a tiebreak the later of two equals wins, so that spare volume crosses a quiet stretch in one
+  // step, and not hour by hour.
+  order > 0 or (order == 0 and @slope.is_zero())
 }
 
 // Returns the move that improves most on the corner, or none if the corner is the best.
