@@ -44,8 +44,9 @@
   its rows, but can't change.
 - Columns may be in any order and case, and unknown ones are ignored, but no two may share a name.
   Storms' rows may be mixed.
-- Spaces of any kind around a cell are ignored. Otherwise storms' names have to match exactly, so
-  `May` and `may` are two storms.
+- Spaces of any kind around a cell's text are ignored, but spaces outside a cell's quotes are refused,
+  as in `0, "May 3", 1, 1`. Otherwise storms' names have to match exactly, so `May` and `may` are two
+  storms.
 - An amount has no sign, so `-0.0` and `+1` are refused. So is an hour that's written as `1.0`.
 - A control character in a storm's name, such as a line break, is printed as � in the report, and
   escaped in a refusal.
