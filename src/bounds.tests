@@ -1,9 +1,8 @@
 import ./equations { equations_of }
-import ./samples { series_of, storm_of }
+import ./samples { series_of, tied_storms }
 
-// Two storms with the same rain, whose readings differ by 2 in each hour.
 fn bound(weights: Series) -> Text? {
-  equations = equations_of([storm_of([4, 0], [1, 3]), storm_of([4, 0], [3, 1])], 2)
+  equations = equations_of(tied_storms(), 2)
   least_error(equations, weights, 2, Fraction.whole(1)).map(error => error.exact_text())
 }
 

@@ -1,4 +1,4 @@
-import ./samples { series_of, storm_of, written }
+import ./samples { series_of, storm_of, tied_storms, written }
 
 fn one() -> Fraction { Fraction.whole(1) }
 
@@ -20,8 +20,6 @@ test "the smallest disagreement isn't exact" {
   half = 1_000_000_000_000_000_000
   expect not fit([storm_of([2 * half, 0], [half, half + 1])], 2, one()).is_exact
 }
-
-fn tied_storms() -> List<Storm> { [storm_of([4, 0], [1, 3]), storm_of([4, 0], [3, 1])] }
 
 // Checks the search's earliest answer, after changing its flows to these quarters.
 fn is_accepted(quarters: [Int], tiebreak: Tiebreak = :earliest) -> Bool {

@@ -1,4 +1,4 @@
-fn number(text: Str) -> Fraction { Fraction.parse(text) else panic("that's a number") }
+import ./samples { number }
 
 test "decimals, exponents and fractions are read exactly" {
   expect number("12").exact_text() == "12"

@@ -1,16 +1,14 @@
-const header = "storm,hour,rain,flow\n"
+import ./samples { listed, listed_with_gaps }
 
-fn listed(amounts: [Fraction?]) -> Text {
-  amounts.map(amount => amount.map(number => number.exact_text()) else "missing").join(" ")
-}
+const header = "storm,hour,rain,flow\n"
 
 test "rows are gathered by storm, whatever the order and case of the columns" {
   records = parse(
     "\u{feff}Flow, Rain,note,HOUR,storm\r\n1.5, 2,x,7,b\r\n,,,,\r\n3,0,,-1,a\r\n0,1/3,,8,b\r\n"
   )
   expect records.map(record => record.name) == ["b", "a"]
-  expect records[0].rain.map(depth => depth.exact_text()) == ["2", "1/3"]
-  expect listed(records[0].flow) == "3/2 0"
+  expect listed(records[0].rain) == "2 1/3"
+  expect listed_with_gaps(records[0].flow) == "3/2 0"
 }
 
 test "spaces of any kind around a cell are ignored" {
@@ -18,24 +16,19 @@ test "spaces of any kind around a cell are ignored" {
   records =
     parse("storm,hour,rain,flow,background{space}\na,0,1,3,2\n{space},,,,\na{space},1,0,{space},\n")
   expect records.map(record => record.name) == ["a"]
-  expect listed(records[0].flow) == "3 missing"
-  expect listed([records[0].background]) == "2"
-}
-
-test "a no-break space doesn't split a storm or hide its background" {
-  records = parse("storm,hour,rain,flow,background\u{a0}\na,0,1,3,2\na\u{a0},1,0,3,2\n")
-  expect records.map(record => (record.flow.size, record.background is not none)) == [(2, true)]
+  expect listed_with_gaps(records[0].flow) == "3 missing"
+  expect listed_with_gaps([records[0].background]) == "2"
 }
 
 test "a missing reading isn't read as zero" {
   mark = each("", " ", "?", "-", "NA", "n/a", "NaN")
-  expect listed(parse("{header}a,0,1,{mark}\na,1,0,0\n")[0].flow) == "missing 0"
+  expect listed_with_gaps(parse("{header}a,0,1,{mark}\na,1,0,0\n")[0].flow) == "missing 0"
 }
 
 test "a storm may give its own background, once or on every row" {
   start = "storm,hour,rain,flow,background\na,0,1,1,2.5\n"
   records = parse("{start}a,1,0,1,\na,2,0,1,2.50\nb,0,1,1,\n")
-  expect listed(records.map(record => record.background)) == "5/2 missing"
+  expect listed_with_gaps(records.map(record => record.background)) == "5/2 missing"
   expect parse("{start}a,1,0,1,3\n") fails RecordError.bad_row(3, :unsteady_background)
   expect parse("{start}a,1,0,1,low\n") fails RecordError.bad_row(3, :bad_background)
 }
@@ -45,7 +38,7 @@ const with_loss = "storm,hour,rain,flow,Loss\na,0,1,1,0.5\n"
 test "a storm may give its loss, on any of its rows" {
   method = each(LossMethod.all)
   records = parse("{with_loss}a,1,0,1,NA\na,2,0,1,1/2\nb,0,1,1,\nb,1,0,1,1\nc,0,1,1,\n", method)
-  expect listed(records.map(record => record.loss)) == "1/2 1 missing"
+  expect listed_with_gaps(records.map(record => record.loss)) == "1/2 1 missing"
   expect parse("{with_loss}a,1,0,1,0.6", method) fails RecordError.bad_row(3, :unsteady_loss)
   expect parse("{with_loss}b,0,0,1,{each("heavy", "-1")}", method) fails RecordError.bad_row(
     3,
@@ -56,7 +49,7 @@ test "a storm may give its loss, on any of its rows" {
 test "a loss over 1 is refused if it's a share" {
   text = "{with_loss}b,0,1,1,1.5"
   expect parse(text, :proportional) fails RecordError.bad_row(3, :bad_share)
-  expect listed([parse(text, each(LossMethod.constant, :initial))[1].loss]) == "3/2"
+  expect listed_with_gaps([parse(text, each(LossMethod.constant, :initial))[1].loss]) == "3/2"
 }
 
 test "without a method, the loss column is ignored" {

@@ -21,6 +21,10 @@ pub fn storm_of(rain: [Int], flow: [Int?], background: Int = 0) -> Storm {
   }
 }
 
+// Two storms with the same rain, whose readings differ by 2 in each hour. With a volume of 1, every
+// response from 3/4, 1/4 to 1/4, 3/4 has the least error, 4.
+pub fn tied_storms() -> List<Storm> { [storm_of([4, 0], [1, 3]), storm_of([4, 0], [3, 1])] }
+
 pub fn written(series: Series) -> Text {
   List.filled_by(series.numerators.size, index => series.at(index).exact_text()).join(" ")
 }
@@ -30,4 +34,8 @@ pub fn number(text: Str) -> Fraction { Fraction.parse(text) else panic("that's a
 // Each word is a number.
 pub fn numbers(text: Str) -> List<Fraction> { text.words().map(word => number(word)) }
 
-pub fn listed(amounts: [Fraction]) -> Text { amounts.map(amount => amount.exact_text()).join(" ") }
+pub fn listed(amounts: [Fraction]) -> Text { listed_with_gaps(amounts.map(amount => some(amount))) }
+
+pub fn listed_with_gaps(amounts: [Fraction?]) -> Text {
+  amounts.map(amount => amount.map(known => known.exact_text()) else "missing").join(" ")
+}

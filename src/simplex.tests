@@ -1,5 +1,5 @@
 import ./equations { equations_of }
-import ./samples { storm_of, written }
+import ./samples { storm_of, tied_storms, written }
 import ./storms { Storm }
 
 // Returns the earliest and the latest response. The first precision makes the nudges far too large,
@@ -23,9 +23,7 @@ test "a flow stops at zero when the readings pull it lower" {
   expect solved([storm_of([4, 0, 0], [8, 2, 6], background: 5)], 3) == ("3/4 0 1/4", "3/4 0 1/4")
 }
 
-test "a tie gives both of its ends" {
-  expect solved([storm_of([4, 0], [1, 3]), storm_of([4, 0], [3, 1])], 2) == ("3/4 1/4", "1/4 3/4")
-}
+test "a tie gives both of its ends" { expect solved(tied_storms(), 2) == ("3/4 1/4", "1/4 3/4") }
 
 test "with no readings, any response is as close as another" {
   expect solved([], 3) == ("1 0 0", "0 0 1")

@@ -1,5 +1,5 @@
 import ./equations { equations_of }
-import ./samples { series_of, storm_of }
+import ./samples { series_of, storm_of, tied_storms }
 import ./simplex
 import ./storms { Storm }
 
@@ -13,8 +13,6 @@ fn verdicts(storms: [Storm], hours: Size) -> List<Bool> {
     )
   )
 }
-
-fn tied_storms() -> List<Storm> { [storm_of([4, 0], [1, 3]), storm_of([4, 0], [3, 1])] }
 
 test "each end of a tie passes as itself, and not as the other" {
   expect verdicts(tied_storms(), 2) == [true, false, false, true]
