@@ -156,9 +156,8 @@ pub fn Fraction.parse(text: Str) -> Fraction? {
 
 // Writes the fraction in lowest terms, as in 3 or 5/18.
 pub fn Fraction.exact_text(self) -> Text {
-  common = gcd(@numerator, @denominator)
-  above = divide_exactly(@numerator, common)
-  if common == @denominator { "{above}" } else { "{above}/{divide_exactly(@denominator, common)}" }
+  Fraction { numerator, denominator } = @reduced()
+  if denominator == Integer.from_int(1) { "{numerator}" } else { "{numerator}/{denominator}" }
 }
 
 // Writes the fraction as a decimal. A ~ marks one that was rounded, so that a small error can't
