@@ -1,9 +1,9 @@
 import ./records as reading
-import ./samples { listed, number, numbers }
+import ./samples { csv_of, listed, number, numbers }
 
-// Each word is a row of storm, hour, rain, flow and loss. The background is 1, and the volume is 2.
+// Each row ends with its loss. The background is 1, and the volume is 2.
 fn taken_out(rows: Str, method: LossMethod = :constant, asked_loss: Fraction? = none) -> Losses {
-  records = reading.parse("storm,hour,rain,flow,loss\n" + rows.replace(" ", "\n"), method)
+  records = reading.parse(csv_of(rows, "loss"), method)
   question = Question { background: number("1"), volume: number("2"), new_rain: numbers("4 1") }
   take_out(records, question, method, asked_loss)
 }

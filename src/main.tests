@@ -1,5 +1,6 @@
 // These tests run the real main on a simulated machine.
 import server/scenarios { CommandResult, run_command }
+import ./samples { csv_of }
 
 const example: Str = embed "../examples/storms.csv"
 const gauge_example: Str = embed "../examples/gauge.csv"
@@ -13,10 +14,12 @@ fn with_tool(scene: fn()) {
   )
 }
 
-// Each word of `rows` is a row of storm, hour, rain and flow.
-fn run_on(rows: Str, options: Str = "-b 0") -> CommandResult {
-  run_command("- {options}", input: "storm,hour,rain,flow\n" + rows.replace(" ", "\n"))
+// Gives the command those rows on its standard input, as `csv_of` writes them.
+fn run_on(rows: Str, options: Str = "-b 0", extra_column: Str? = none) -> CommandResult {
+  run_command("- {options}", input: csv_of(rows, extra_column))
 }
+
+fn rows_of(file: Str) -> Str { file.trim_prefix(csv_of("")) }
 
 test "the README's example" with scenarios {
   expected = """
@@ -240,17 +243,8 @@ test "the README's example of losses" with scenarios {
 
 test "initial losses may be found or given" with scenarios {
   rows = """
-    storm,hour,rain,flow,loss
-    April,0,1,2,
-    April,1,3,3.5,
-    April,2,1,6,
-    April,3,0,5.5,
-    April,4,0,3,
-    April,5,0,2,
-    May,0,2,2,3
-    May,1,3,4,
-    May,2,0,6,
-    May,3,0,,
+    April,0,1,2, April,1,3,3.5, April,2,1,6, April,3,0,5.5, April,4,0,3, April,5,0,2,
+    May,0,2,2,3 May,1,3,4, May,2,0,6, May,3,0,,
     """
   expected = """
     Fit: exact, by polynomial division.
@@ -283,26 +277,16 @@ test "initial losses may be found or given" with scenarios {
 
     """
   with_tool(() => {
-    expect run_command(
-      "- -b 2 --volume 4 --losses initial -p 1,2,1 --predict-loss 1.5 --fractions",
-      input: rows,
+    expect run_on(
+      rows,
+      "-b 2 --volume 4 --losses initial -p 1,2,1 --predict-loss 1.5 --fractions",
+      "loss",
     ) == CommandResult { stdout: expected }
   })
 }
 
 test "proportional losses are found across gaps" with scenarios {
-  rows = """
-    storm,hour,rain,flow,background
-    A,0,4,3,
-    A,1,2,6,
-    A,2,0,,
-    A,3,0,2,
-    A,4,0,1,
-    B,0,3,,3
-    B,1,0,5,
-    B,2,0,4,
-    B,3,0,2.9,
-    """
+  rows = "A,0,4,3, A,1,2,6, A,2,0,, A,3,0,2, A,4,0,1, B,0,3,,3 B,1,0,5, B,2,0,4, B,3,0,2.9,"
   expected = """
     Fit: approximate, by least total absolute error.
     Division didn't work: no storm has enough readings in a row from its first rain.
@@ -331,32 +315,21 @@ test "proportional losses are found across gaps" with scenarios {
 
     """
   with_tool(() => {
-    expect run_command(
-      "- -b 1 --volume 4 --hours 3 --losses proportional -p 10 --fractions",
-      input: rows,
+    expect run_on(
+      rows,
+      "-b 1 --volume 4 --hours 3 --losses proportional -p 10 --fractions",
+      "background",
     ) == CommandResult { stdout: expected }
   })
 }
 
 test "losses that can't be trusted are noted" with scenarios {
   rows = """
-    storm,hour,rain,flow
-    Thaw,0,1,3
-    Thaw,1,0,5
-    Thaw,2,0,3
-    Thaw,3,0,1
-    Cut,0,4,3
-    Cut,1,0,5
-    Cut,2,0,3
-    Summer,0,2,1
-    Summer,1,3,0.5
-    Summer,2,0,1
-    Dry,0,0,1
-    Dry,1,0,
-    Wet,0,6,3
-    Wet,1,0,6
-    Wet,2,0,2.5
-    Wet,3,0,1.5
+    Thaw,0,1,3 Thaw,1,0,5 Thaw,2,0,3 Thaw,3,0,1
+    Cut,0,4,3 Cut,1,0,5 Cut,2,0,3
+    Summer,0,2,1 Summer,1,3,0.5 Summer,2,0,1
+    Dry,0,0,1 Dry,1,0,
+    Wet,0,6,3 Wet,1,0,6 Wet,2,0,2.5 Wet,3,0,1.5
     """
   expected = """
     Fit: approximate, by least total absolute error.
@@ -398,18 +371,13 @@ test "losses that can't be trusted are noted" with scenarios {
 
     """
   with_tool(() => {
-    expect run_command("- -b 1 --volume 4 --hours 3 --losses constant -p 3,1", input: rows)
+    expect run_on(rows, "-b 1 --volume 4 --hours 3 --losses constant -p 3,1")
       == CommandResult { stdout: expected }
   })
 }
 
 test "without --losses, the loss column is ignored" with scenarios {
-  rows = """
-    storm,hour,rain,flow,loss
-    A,0,2,3,heavy
-    A,1,0,5,
-    A,2,0,3,
-    """
+  rows = "A,0,2,3,heavy A,1,0,5, A,2,0,3,"
   expected = """
     Fit: exact, by polynomial division.
 
@@ -431,25 +399,25 @@ test "without --losses, the loss column is ignored" with scenarios {
 
     """
   with_tool(() => {
-    expect run_command("- -b 1 --volume 4 -p 2", input: rows) == CommandResult { stdout: expected }
+    expect run_on(rows, "-b 1 --volume 4 -p 2", "loss") == CommandResult { stdout: expected }
   })
 }
 
 test "a missing last reading is refused, with the storm and the remedy" with scenarios {
-  rows = gauge_example.replace("June,6,0.2,5", "June,6,0,NA")
+  rows = rows_of(gauge_example).replace("June,6,0.2,5", "June,6,0,NA")
   message = "hydrograph: the loss of storm June can't be found, since its last reading is missing; "
     + "give its loss in a loss column, or end its rows at a reading\n"
   with_tool(() => {
-    expect run_command("- -b 5 --area 36 --losses constant", input: rows)
+    expect run_on(rows, "-b 5 --area 36 --losses constant")
       == CommandResult { exit_code: 1, stderr: message }
   })
 }
 
 test "a share over 1 in the loss column exits with 1" with scenarios {
-  rows = "storm,hour,rain,flow,loss\nA,0,2,3,1.5\nA,1,0,5,\nA,2,0,3,\n"
+  rows = "A,0,2,3,1.5 A,1,0,5, A,2,0,3,"
   message = "hydrograph: line 2: a proportional loss is a share, so it can't be more than 1\n"
   with_tool(() => {
-    expect run_command("- -b 1 --volume 4 --losses proportional", input: rows)
+    expect run_on(rows, "-b 1 --volume 4 --losses proportional", "loss")
       == CommandResult { exit_code: 1, stderr: message }
   })
 }
@@ -465,8 +433,10 @@ test "a storm's name can't add a line to a note, or to a refusal" with scenarios
 }
 
 test "--smooth adds a last column to the response, the errors and the prediction" with scenarios {
-  rows = "March,0,1,5 March,1,0,9 March,2,0,13 March,3,0,9 March,4,0,5 "
-    + "June,0,2,5 June,1,1,13 June,2,0,25 June,3,0,21 June,4,0,9 June,5,0,5"
+  rows = """
+    March,0,1,5 March,1,0,9 March,2,0,13 March,3,0,9 March,4,0,5
+    June,0,2,5 June,1,1,13 June,2,0,25 June,3,0,21 June,4,0,9 June,5,0,5
+    """
   expected = """
     Fit: exact, by polynomial division.
 
@@ -502,30 +472,12 @@ test "--smooth adds a last column to the response, the errors and the prediction
 
 test "noisy readings are smoothed, and the lines on the fit still speak of the fitted response"
     with scenarios {
-  input = """
-    storm,hour,rain,flow,background
-    April,0,2,3,
-    April,1,0,7.2,
-    April,2,0,5.6,
-    April,3,0,10.4,
-    April,4,0,5.8,
-    April,5,0,6,
-    April,6,0,3,
-    May,0,1,1.5,1.5
-    May,1,1,3.4,
-    May,2,0,,
-    May,3,0,6.7,
-    May,4,0,6.4,
-    May,5,0,4.5,
-    May,6,0,3.2,
-    May,7,0,1.5,
-    July,0,1,3,
-    July,1,0,5,
-    July,2,0,4.5,
-    July,3,0,6.5,
-    July,4,0,,
-    July,5,0,4.4,
-    July,6,0,3,
+  rows = """
+    April,0,2,3, April,1,0,7.2, April,2,0,5.6, April,3,0,10.4,
+    April,4,0,5.8, April,5,0,6, April,6,0,3,
+    May,0,1,1.5,1.5 May,1,1,3.4, May,2,0,, May,3,0,6.7,
+    May,4,0,6.4, May,5,0,4.5, May,6,0,3.2, May,7,0,1.5,
+    July,0,1,3, July,1,0,5, July,2,0,4.5, July,3,0,6.5, July,4,0,, July,5,0,4.4, July,6,0,3,
     """
   expected = """
     Fit: approximate, by least total absolute error.
@@ -550,7 +502,7 @@ test "noisy readings are smoothed, and the lines on the fit still speak of the f
 
     """
   with_tool(() => {
-    expect run_command("- -b 3 --area 36 --smooth", input: input)
+    expect run_on(rows, "-b 3 --area 36 --smooth", "background")
       == CommandResult { stdout: expected }
   })
 }
@@ -624,8 +576,10 @@ test "in a tie, the earliest response is smoothed, and its column follows the la
 }
 
 test "with --losses, the smoothed errors and prediction use the net rain" with scenarios {
-  rows = "March,0,3,5 March,1,2,9 March,2,0.5,17 March,3,0,16 March,4,0,8 March,5,0,5 "
-    + "June,0,3,5 June,1,1,7 June,2,5,10 June,3,0,14 June,4,0,20 June,5,0,14 June,6,0,5"
+  rows = """
+    March,0,3,5 March,1,2,9 March,2,0.5,17 March,3,0,16 March,4,0,8 March,5,0,5
+    June,0,3,5 June,1,1,7 June,2,5,10 June,3,0,14 June,4,0,20 June,5,0,14 June,6,0,5
+    """
   expected = """
     Fit: exact, by polynomial division.
 
@@ -666,8 +620,10 @@ test "with --losses, the smoothed errors and prediction use the net rain" with s
 
 test "smoothed numbers are marked when rounded, and a dry storm's error stays the same"
     with scenarios {
-  rows = "A,0,3,1 A,1,0,2 A,2,0,1 A,3,0,1 A,4,0,3 A,5,0,1 A,6,0,1 A,7,0,1 "
-    + "dry,0,0,1 dry,1,0,1.5 dry,2,0,"
+  rows = """
+    A,0,3,1 A,1,0,2 A,2,0,1 A,3,0,1 A,4,0,3 A,5,0,1 A,6,0,1 A,7,0,1
+    dry,0,0,1 dry,1,0,1.5 dry,2,0,
+    """
   expected = """
     Fit: approximate, by least total absolute error.
     Division didn't work: it leaves a remainder, so the readings disagree or the response is too short (see --hours).
@@ -749,13 +705,8 @@ test "each end of a smoothed response keeps its quarter" with scenarios {
 
 test "a light shower that takes up a wrong area's spare volume is named" with scenarios {
   shower = """
-    Shower,0,0.1,5.1
-    Shower,1,0,5.4
-    Shower,2,0,5.3
-    Shower,3,0,5.2
-    Shower,4,0,5
-    Shower,5,0,5
-    Shower,6,0,5
+    Shower,0,0.1,5.1 Shower,1,0,5.4 Shower,2,0,5.3
+    Shower,3,0,5.2 Shower,4,0,5 Shower,5,0,5 Shower,6,0,5
     """
   expected = """
     Fit: approximate, by least total absolute error.
@@ -793,7 +744,7 @@ test "a light shower that takes up a wrong area's spare volume is named" with sc
 
     """
   with_tool(() => {
-    expect run_command("- -b 5 --area 360 -p 2,0,1.5", input: example + shower)
+    expect run_on(rows_of(example) + shower, "-b 5 --area 360 -p 2,0,1.5")
       == CommandResult { stdout: expected }
   })
 }
@@ -825,10 +776,15 @@ test "the note on units leaves out the one that names storms" with scenarios {
 
 test "a storm is named if it's off by over a tenth of the fitted runoff, in the hours that were read"
     with scenarios {
-  rows = "Big,0,10,15 Big,1,0,45 Big,2,0,35 Big,3,0,25 Tenth,0,1,6 Tenth,1,0,10 Tenth,2,0,8 "
-    + "Tenth,3,0,7 Over,0,1,6 Over,1,0,9 Over,2,0,9.01 Over,3,0,7 Gap,0,1,6 Gap,1,0, "
-    + "Gap,2,0,8 Gap,3,0,7 Short,0,1,6 Short,1,0,9 Short,2,0,8 Short,3,0,6 Under,0,1,6 "
-    + "Under,1,0,7.99 Under,2,0,8 Under,3,0,7 Dry,0,0,5 Dry,1,0,5.2"
+  rows = """
+    Big,0,10,15 Big,1,0,45 Big,2,0,35 Big,3,0,25
+    Tenth,0,1,6 Tenth,1,0,10 Tenth,2,0,8 Tenth,3,0,7
+    Over,0,1,6 Over,1,0,9 Over,2,0,9.01 Over,3,0,7
+    Gap,0,1,6 Gap,1,0, Gap,2,0,8 Gap,3,0,7
+    Short,0,1,6 Short,1,0,9 Short,2,0,8 Short,3,0,6
+    Under,0,1,6 Under,1,0,7.99 Under,2,0,8 Under,3,0,7
+    Dry,0,0,5 Dry,1,0,5.2
+    """
   expected = """
     Fit: approximate, by least total absolute error.
     Division didn't work: it leaves a remainder, so the readings disagree or the response is too short (see --hours).
@@ -922,36 +878,12 @@ test "a long tail just under the background is noted" with scenarios {
 
 test "a storm is named if over a tenth as much is below its background as above it" with scenarios {
   rows = """
-    storm,hour,rain,flow,loss
-    Big,0,21,25,
-    Big,1,0,85,
-    Big,2,0,65,
-    Big,3,0,45,
-    Big,4,0,5,
-    Tenth,0,0,1,
-    Tenth,1,3,7,
-    Tenth,2,0,13,
-    Tenth,3,0,11,
-    Tenth,4,0,9,
-    Tenth,5,0,4,
-    Tenth,6,0,4,
-    Bridged,0,3,7,
-    Bridged,1,0,13,
-    Bridged,2,0,11,
-    Bridged,3,0,9,
-    Bridged,4,0,4,
-    Bridged,5,0,,
-    Bridged,6,0,4,
-    Given,0,3,7,1
-    Given,1,0,13,
-    Given,2,0,11,
-    Given,3,0,9,
-    Given,4,0,3,
-    Given,5,0,3,
-    High,0,3,7,
-    High,1,0,13,
-    High,2,0,11,
-    High,3,0,9,
+    Big,0,21,25, Big,1,0,85, Big,2,0,65, Big,3,0,45, Big,4,0,5,
+    Tenth,0,0,1, Tenth,1,3,7, Tenth,2,0,13, Tenth,3,0,11, Tenth,4,0,9, Tenth,5,0,4, Tenth,6,0,4,
+    Bridged,0,3,7, Bridged,1,0,13, Bridged,2,0,11, Bridged,3,0,9,
+    Bridged,4,0,4, Bridged,5,0,, Bridged,6,0,4,
+    Given,0,3,7,1 Given,1,0,13, Given,2,0,11, Given,3,0,9, Given,4,0,3, Given,5,0,3,
+    High,0,3,7, High,1,0,13, High,2,0,11, High,3,0,9,
     """
   expected = """
     Fit: approximate, by least total absolute error.
@@ -985,7 +917,7 @@ test "a storm is named if over a tenth as much is below its background as above 
 
     """
   with_tool(() => {
-    expect run_command("- -b 5 --volume 10 --hours 4 --losses constant", input: rows)
+    expect run_on(rows, "-b 5 --volume 10 --hours 4 --losses constant", "loss")
       == CommandResult { stdout: expected }
   })
 }

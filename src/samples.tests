@@ -25,6 +25,13 @@ pub fn storm_of(rain: [Int], flow: [Int?], background: Int = 0) -> Storm {
 // response from 3/4, 1/4 to 1/4, 3/4 has the least error, 4.
 pub fn tied_storms() -> List<Storm> { [storm_of([4, 0], [1, 3]), storm_of([4, 0], [3, 1])] }
 
+// Returns records as a user would give them, with a row for each word of `rows`. Its cells are the
+// storm, hour, rain and flow, and then that of any extra column.
+pub fn csv_of(rows: Str, extra_column: Str? = none) -> Text {
+  header = "storm,hour,rain,flow" + if extra_column is some(name) { ",{name}" } else { "" }
+  "{header}\n{rows.replace(" ", "\n")}"
+}
+
 pub fn written(series: Series) -> Text {
   List.filled_by(series.numerators.size, index => series.at(index).exact_text()).join(" ")
 }

@@ -1,11 +1,10 @@
 import ./records as reading
-import ./samples { number, written }
+import ./samples { csv_of, number, written }
 
 fn plain() -> Question { Question { background: number("0"), volume: number("1") } }
 
-// Each word is a row of storm, hour, rain and flow.
-fn studied(rows: Str, question: Question) -> Findings {
-  study(reading.parse("storm,hour,rain,flow\n" + rows.replace(" ", "\n")), question)
+fn studied(rows: Str, question: Question, extra_column: Str? = none) -> Findings {
+  study(reading.parse(csv_of(rows, extra_column)), question)
 }
 
 test "errors and predictions come back in the user's units" {
@@ -19,13 +18,8 @@ test "errors and predictions come back in the user's units" {
 }
 
 test "a storm's own background replaces the river's, for that storm alone" {
-  text = "storm,hour,rain,flow,background\na,0,2,4/3,1/3\na,1,0,4/3,\nb,0,2,6,\nb,1,0,6,"
-  findings = study(reading.parse(text), Question {
-    ..plain(),
-    background: number("5"),
-    new_rain: [number("4")],
-  })
-
+  question = Question { ..plain(), background: number("5"), new_rain: [number("4")] }
+  findings = studied("a,0,2,4/3,1/3 a,1,0,4/3, b,0,2,6, b,1,0,6,", question, "background")
   expect findings.fit.is_exact
   expect findings.predictions.map(written) == ["7 7"]
 }
