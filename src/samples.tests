@@ -5,6 +5,9 @@ import ./series { Series }
 import ./storms { Storm }
 import ./vectors { Vector }
 
+// A small flow or depth of rain, for tests to generate.
+pub type Amount = Int where 0 <= it <= 3
+
 pub fn integers(wholes: [Int]) -> List<Integer> { wholes.map(whole => Integer.from_int(whole)) }
 
 pub fn vector_of(wholes: [Int]) -> Vector { Vector.of(integers(wholes)) }
