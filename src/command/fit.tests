@@ -1,5 +1,5 @@
 // Whether the report calls a fit exact, and how it explains a division that didn't work.
-import server/scenarios
+import server/scenarios { CommandResult }
 import ../main { run_on, with_tool }
 import ../samples { Amount }
 
@@ -23,6 +23,56 @@ test "a negative quotient is explained and not printed" with scenarios {
     output = run_on("a,0,1,7 a,1,0,4", "-b 5").stdout
     expect output.contains("the quotient has a negative flow") and not output.contains("-")
   })
+}
+
+test "a reading below the background is kept, and counts as error" with scenarios {
+  rows = "Dip,0,1,8 Dip,1,0,4 Dip,2,0,7"
+  expected = """
+    Fit: approximate, by least total absolute error.
+    Division didn't work: the quotient has a negative flow.
+    Note: several responses fit equally well. The earliest is chosen, and the latest is beside it.
+
+    Response to one unit of rain (volume 4.0000)
+    hour    flow  latest
+       0  3.0000  2.0000
+       1  0.0000  0.0000
+       2  1.0000  2.0000
+
+    Leftover error (total 2.0000)
+    storm  background  readings  missing   error
+    Dip        5.0000         3        0  2.0000
+
+    Predicted flow, with the background
+    hour    flow  latest
+       0  8.0000  7.0000
+       1  8.0000  7.0000
+       2  6.0000  7.0000
+       3  6.0000  7.0000
+
+    """
+  with_tool(() => {
+    expect run_on(rows, "-b 5 --volume 4 -p 1,1") == CommandResult { stdout: expected }
+  })
+}
+
+test "an exact fit stays exact when its flows are rounded, half to even" with scenarios {
+  rows = "Late,0,32,1 Late,1,0,3 Late,2,0,20 Late,3,0,8 Late,4,1,0.03125"
+  expected = """
+    Fit: exact, by polynomial division.
+
+    Response to one unit of rain (volume 1.0000)
+    hour     flow
+       0  ~0.0312
+       1  ~0.0938
+       2   0.6250
+       3   0.2500
+
+    Leftover error (total 0.0000)
+    storm  background  readings  missing   error
+    Late       0.0000         5        0  0.0000
+
+    """
+  with_tool(() => { expect run_on(rows) == CommandResult { stdout: expected } })
 }
 
 test "an error that's too small to print still isn't exact" with scenarios {

@@ -34,6 +34,32 @@ test "a tie shows both responses and both predictions, here as fractions" with s
   })
 }
 
+test "without --area or --volume, the volume is 1, and the note on units follows that on a tie"
+    with scenarios {
+  rows = "March,0,2,7 March,1,1,14 March,2,0,15 March,3,0,12 March,4,0,7"
+  expected = """
+    Fit: approximate, by least total absolute error.
+    Division didn't work: the quotient has the wrong volume, 10.
+    Note: several responses fit equally well. The earliest is chosen, and the latest is beside it.
+    Note: the readings show over twice the modeled runoff. Check the units, the background, and --area or --volume.
+
+    Response to one unit of rain (volume 1.0000)
+    hour    flow  latest
+       0  1.0000  0.0000
+       1  0.0000  0.0000
+       2  0.0000  0.0000
+       3  0.0000  1.0000
+
+    Leftover error (total 27.0000)
+    storm  background  readings  missing    error
+    March      5.0000         5        0  27.0000
+
+    """
+  with_tool(() => {
+    expect run_on(rows, "-b 5") == CommandResult { stdout: expected }
+  })
+}
+
 test "the note on units leaves out the one that names storms" with scenarios {
   expected = """
     Fit: approximate, by least total absolute error.

@@ -30,6 +30,34 @@ test "a file that isn't a table of storms exits with 1" with scenarios {
   })
 }
 
+test "spaces outside a cell's quotes are refused" with scenarios {
+  with_tool(() => {
+    for row in [`0, "May 3", 1, 1`, `0,"May 3" ,1,1`] {
+      outcome = run_command("- -b 0", input: "hour, storm, rain, flow\n{row}\n")
+      expect outcome.exit_code == 1 and outcome.stdout == "" and outcome.stderr.contains("quote")
+    }
+  })
+}
+
+test "a skipped hour is refused, with the remedy" with scenarios {
+  message = "hydrograph: line 4: a storm's hours have to go up by one; "
+    + "for a missing reading, keep the row and leave its flow blank\n"
+  with_tool(() => {
+    expect run_on("May,0,1,6 May,1,0,9 May,3,0,7", "-b 5 --area 36")
+      == CommandResult { exit_code: 1, stderr: message }
+  })
+}
+
+test "--hours can't be more than the longest record, counted from its first rain" with scenarios {
+  rows = "May,0,0,5 May,1,1,6 May,2,0,9 May,3,0,8 May,4,0,7"
+  message =
+    "hydrograph: --hours can't be more than 4, since no record runs longer from its first rain\n"
+  with_tool(() => {
+    expect run_on(rows, "-b 5 --area 36 --hours 5")
+      == CommandResult { exit_code: 1, stderr: message }
+  })
+}
+
 test "a missing last reading is refused, with the storm and the remedy" with scenarios {
   rows = rows_of(gauge_example).replace("June,6,0.2,5", "June,6,0,NA")
   message = "hydrograph: the loss of storm June can't be found, since its last reading is missing; "
@@ -57,6 +85,7 @@ test "wrong options and unreadable files exit with 2" with scenarios {
       ("storms.csv -b -1", "--background has to be a number"),
       ("storms.csv -b 5 --volume 0", "has to be more than 0"),
       ("storms.csv -b 5 --volume 1 --area 1", "not both"),
+      ("storms.csv -b 5 --area 36 --volume 10", "not both"),
       ("storms.csv -b 5 --hours 0", "--hours"),
       ("storms.csv -b 5 --predict 1,,2", "--predict has to be numbers"),
       ("storms.csv -b 5 --predict 1,-2", "--predict has to be numbers"),
