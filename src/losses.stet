@@ -112,7 +112,7 @@ pub spec fn is_net_of(storm: NetStorm, record: Record, method: LossMethod) -> Bo
 }
 
 // Unless its loss is given, a storm keeps exactly its runoff depth, if that much rain fell.
-pub spec fn is_balanced(net: [Fraction], record: Record, question: Question) -> Bool {
+pub spec fn keeps_runoff_depth(net: [Fraction], record: Record, question: Question) -> Bool {
   every first in 0..record.flow.size {
     depth =
       runoff_depth(record.flow, record.background else question.background, first, question.volume)
@@ -129,11 +129,11 @@ fn net_storm(record: Record, question: Question, method: LossMethod) -> NetStorm
   claim fails == lacks_an_end(record)
   claim if succeeds { is_net_of(result, record, method) }
   claim if succeeds { is_loss_of(result.loss, record, question, method) }
-  claim if succeeds { is_balanced(result.record.rain, record, question) }
+  claim if succeeds { keeps_runoff_depth(result.record.rain, record, question) }
 
   loss = loss_of(record, question, method)
   rain = net_rain(record.rain, method, loss.amount)
-  proof loss_balances(rain, loss, record, question, method)
+  proof loss_keeps_runoff_depth(rain, loss, record, question, method)
   NetStorm {
     record: Record { ..record, rain },
     gauge_total: add_up(record.rain),
@@ -170,7 +170,9 @@ pub fn take_out(
   }
 
   claim if succeeds {
-    every at, record in records { is_balanced(result.storms[at].record.rain, record, question) }
+    every at, record in records {
+      keeps_runoff_depth(result.storms[at].record.rain, record, question)
+    }
   }
 
   claim (fails NoLastReading) == any record in records { lacks_an_end(record) }

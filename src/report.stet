@@ -55,13 +55,14 @@ fn warnings(findings: Findings) -> Text {
     text += "Note: no reading covers these hours of the response, which take any spare volume: {hours}.\n"
   }
 
-  match findings.balance {
-    :far_less => text += "Note: the readings show under half of the modeled runoff. {units_hint}\n"
+  match findings.overall_runoff {
+    :under_half =>
+      text += "Note: the readings show under half of the modeled runoff. {units_hint}\n"
     :similar => text += note_naming(
-      findings.unbalanced,
+      findings.off_by_a_tenth,
       "ran off over a tenth more or less than modeled, so check the background and --area or --volume",
     )
-    :far_more => text += "Note: the readings show over twice the modeled runoff. {units_hint}\n"
+    :over_twice => text += "Note: the readings show over twice the modeled runoff. {units_hint}\n"
   }
 
   text

@@ -70,7 +70,11 @@ pub spec fn is_off_by_a_tenth(observed: Ratio, modeled: Ratio) -> Bool {
     and not at_most(distance(observed, modeled), times(modeled, Ratio { above: 1, below: 10 }))
 }
 
-pub spec fn is_unbalanced(record: Record, background: Fraction, response: Series) -> Bool {
+pub spec fn is_storm_off_by_a_tenth(
+  record: Record,
+  background: Fraction,
+  response: Series,
+) -> Bool {
   hours = range_list(0, record.flow.size)
   is_off_by_a_tenth(
     total(hours.map(hour => observed_in(record, background, hour))),

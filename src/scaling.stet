@@ -11,8 +11,9 @@ import ./responses { is_allowed }
 import ./rules
 import ./series { Series }
 import ./storms {
-  RunoffSums, Storm, are_sums_of, are_unbalanced, observed_in, modeled_in, error_of_all, hour_error,
-  follows_rain, is_covered, is_read_after_rain, rain_in, reproduces, runoff_of, storm_error,
+  RunoffSums, Storm, are_sums_of, are_off_by_a_tenth, observed_in, modeled_in, error_of_all,
+  hour_error, follows_rain, is_covered, is_read_after_rain, rain_in, reproduces, runoff_of,
+  storm_error,
 }
 
 part proofs/scaling

@@ -222,7 +222,7 @@ fn Problem.response_at(self, corner: Corner) -> Extreme {
 }
 
 // A reading that the best corner misses weighs 1 or -1, by its side. Those that it matches weigh
-// whatever balances the others.
+// whatever cancels the others.
 fn Problem.weights(self, corner: Corner, gaps: [Integer]) -> Series {
   common = @common_factor(corner)
   full = corner.determinant.mul(common)

@@ -172,13 +172,13 @@ pub fn Storm.runoff_sums(self, response: Series) -> RunoffSums {
 }
 
 // The sums differ by more than a tenth of the modeled one, and that isn't 0.
-pub spec fn are_unbalanced(sums: RunoffSums) -> Bool {
+pub spec fn are_off_by_a_tenth(sums: RunoffSums) -> Bool {
   excess = sums.observed.value() - sums.modeled.value()
   sums.modeled.value() != 0 and 10 * max(excess, -excess) > sums.modeled.value()
 }
 
-pub fn RunoffSums.is_unbalanced(self) -> Bool {
-  claim result == are_unbalanced(self)
+pub fn RunoffSums.is_off_by_a_tenth(self) -> Bool {
+  claim result == are_off_by_a_tenth(self)
 
   not @modeled.is_zero() and @observed.sub(@modeled).abs().mul_int(10).compare(@modeled) > 0
 }

@@ -11,7 +11,8 @@ import ./scaling {
 }
 import ./series { Series, sum }
 import ./storms {
-  RunoffSums, Storm, are_unbalanced, is_covered, is_read_after_rain, predict, rain_in, total_error,
+  RunoffSums, Storm, are_off_by_a_tenth, is_covered, is_read_after_rain, predict, rain_in,
+  total_error,
 }
 
 part proofs/study
@@ -35,9 +36,9 @@ pub data Leftover {
   error: Fraction,
 }
 
-// How the runoff in the readings compares with the model's. Far means by more than a factor of two,
-// which suggests that the volume is in the wrong units.
-pub type Balance = far_less | similar | far_more
+// How the runoff in the readings compares with the model's, in all of the storms together. A factor
+// of more than two suggests that the volume is in the wrong units.
+pub type OverallRunoff = under_half | similar | over_twice
 
 // The smoothed response, the error that it leaves in each storm, and its prediction for any new
 // rain.
@@ -47,11 +48,11 @@ pub data Findings {
   fit: Fit,
   leftovers: List<Leftover>,
   total_error: Fraction,
-  balance: Balance,
-  unbalanced: List<Text>,     // the storms that ran off over a tenth more or less than modeled
-  unseen_hours: List<Int>,    // the hours of the response that no reading depends on
-  predictions: List<Series>,  // one for each of `fit.candidates()`, if there's new rain
-  smoothed: Smoothed?,        // if the question asks for it
+  overall_runoff: OverallRunoff,
+  off_by_a_tenth: List<Text>,  // the storms that ran off over a tenth more or less than modeled
+  unseen_hours: List<Int>,     // the hours of the response that no reading depends on
+  predictions: List<Series>,   // one for each of `fit.candidates()`, if there's new rain
+  smoothed: Smoothed?,         // if the question asks for it
 }
 
 pub type Refusal = nothing_to_fit | too_long(longest: Int)
@@ -112,33 +113,37 @@ fn unseen_in(storms: [Storm], hours: Hours) -> List<Int> {
     .filter(lag => not storms.any(storm => has_reading_after_rain(storm, lag)))
 }
 
-fn balance_of(sums: [RunoffSums]) -> Balance {
+fn overall_runoff(sums: [RunoffSums]) -> OverallRunoff {
   observed = sum(sums.map(storm => storm.observed))
   modeled = sum(sums.map(storm => storm.modeled))
-  if observed.compare(modeled.mul_int(2)) > 0 { return :far_more }
-  if observed.mul_int(2).compare(modeled) < 0 { :far_less } else { :similar }
+  if observed.compare(modeled.mul_int(2)) > 0 { return :over_twice }
+  if observed.mul_int(2).compare(modeled) < 0 { :under_half } else { :similar }
 }
 
-// The names of the unbalanced storms among the first `count`.
-pub spec fn unbalanced_to(
+// Among the first `count` storms, the names of those that are off by a tenth.
+pub spec fn names_off_by_a_tenth(
   records: [Record],
   background: Fraction,
   response: Series,
   count: Int,
 ) -> [Text] {
   if not (0 < count <= records.size) { return [] }
-  earlier = unbalanced_to(records, background, response, count - 1)
+  earlier = names_off_by_a_tenth(records, background, response, count - 1)
   last = records[count - 1]
-  if rules.is_unbalanced(last, background, response) { earlier + [last.name] } else { earlier }
+  if rules.is_storm_off_by_a_tenth(last, background, response) {
+    earlier + [last.name]
+  } else {
+    earlier
+  }
 }
 
-fn unbalanced_in(records: [Record], sums: [RunoffSums]) -> List<Text> {
+fn storms_off_by_a_tenth(records: [Record], sums: [RunoffSums]) -> List<Text> {
   proved require sums.size == records.size
   claim every background: Fraction, response: Series {
     if every at, record in records {
-      are_unbalanced(sums[at]) == rules.is_unbalanced(record, background, response)
+      are_off_by_a_tenth(sums[at]) == rules.is_storm_off_by_a_tenth(record, background, response)
     } {
-      result == unbalanced_to(records, background, response, records.size)
+      result == names_off_by_a_tenth(records, background, response, records.size)
     }
   }
 
@@ -146,13 +151,14 @@ fn unbalanced_in(records: [Record], sums: [RunoffSums]) -> List<Text> {
   for at, record in records {
     invariant every background: Fraction, response: Series {
       if every done in 0..at {
-        are_unbalanced(sums[done]) == rules.is_unbalanced(records[done], background, response)
+        are_off_by_a_tenth(sums[done])
+          == rules.is_storm_off_by_a_tenth(records[done], background, response)
       } {
-        names == unbalanced_to(records, background, response, at)
+        names == names_off_by_a_tenth(records, background, response, at)
       }
     }
 
-    if sums[at].is_unbalanced() { names.push(record.name) }
+    if sums[at].is_off_by_a_tenth() { names.push(record.name) }
   }
 
   names
@@ -288,8 +294,8 @@ pub fn study(records: [Record], question: Question) -> Findings {
 
   // The storms that ran off unlike the fitted response are named, in order, and no others.
   claim if succeeds {
-    result.unbalanced
-      == unbalanced_to(records, question.background, result.fit.response.flows, records.size)
+    result.off_by_a_tenth
+      == names_off_by_a_tenth(records, question.background, result.fit.response.flows, records.size)
   }
 
   // The verdict can't contradict the total.
@@ -347,17 +353,25 @@ pub fn study(records: [Record], question: Question) -> Findings {
 
   sums = storms.map(storm => storm.runoff_sums(response))
   prove every at, record in records {
-    are_unbalanced(sums[at]) == rules.is_unbalanced(record, question.background, response)
+    are_off_by_a_tenth(sums[at])
+      == rules.is_storm_off_by_a_tenth(record, question.background, response)
   } by {
-    scaling.balance_carries_over(sums[at], storms[at], record, question.background, scale, response)
+    scaling.off_by_a_tenth_carries_over(
+      sums[at],
+      storms[at],
+      record,
+      question.background,
+      scale,
+      response,
+    )
   }
 
   Findings {
     fit,
     leftovers: leftovers_for(records, storms, scale, response),
     total_error: total_error(storms, response).over(scale),
-    balance: balance_of(sums),
-    unbalanced: unbalanced_in(records, sums),
+    overall_runoff: overall_runoff(sums),
+    off_by_a_tenth: storms_off_by_a_tenth(records, sums),
     unseen_hours,
     predictions: predictions_for(question, fit, scale),
     smoothed: smoothed_for(question, fit.response, records, storms, scale),

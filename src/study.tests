@@ -54,15 +54,15 @@ test "there's nothing to fit without a reading after rain" {
 }
 
 test "runoff that's off by more than a factor of two is noticed" {
-  expect studied("a,0,2,0.9", plain()).balance == :far_less
-  expect studied("a,0,2,{each(1..=4)}", plain()).balance == :similar
-  expect studied("a,0,2,4.1", plain()).balance == :far_more
+  expect studied("a,0,2,0.9", plain()).overall_runoff == :under_half
+  expect studied("a,0,2,{each(1..=4)}", plain()).overall_runoff == :similar
+  expect studied("a,0,2,4.1", plain()).overall_runoff == :over_twice
 }
 
 test "in a tie, each storm's runoff is compared with the earliest response's" {
   findings = studied("a,0,4,1 a,1,0, b,0,4,3 b,1,0,", plain())
   expect findings.fit.candidates().map(written) == ["3/4 1/4", "1/4 3/4"]
-  expect findings.unbalanced == ["a"]
+  expect findings.off_by_a_tenth == ["a"]
 }
 
 test "the smoothed response has its own errors and prediction, and a gap adds no error" {

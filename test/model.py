@@ -137,7 +137,7 @@ def runoff_sums(storms, response):
     return sum(runoff for _, runoff in readings), sum(dot(rain, response) for rain, _ in readings)
 
 
-def is_unbalanced(storm, response):
+def is_off_by_a_tenth(storm, response):
     observed, modeled = runoff_sums([storm], response)
     return modeled != 0 and not Fraction(9, 10) <= observed / modeled <= Fraction(11, 10)
 
@@ -158,7 +158,7 @@ def notes(storms, responses):
         yield f"Note: the readings show over twice the modeled runoff. {hint}"
     elif 2 * observed < modeled:
         yield f"Note: the readings show under half of the modeled runoff. {hint}"
-    elif names := [storm.name for storm in storms if is_unbalanced(storm, responses[0])]:
+    elif names := [storm.name for storm in storms if is_off_by_a_tenth(storm, responses[0])]:
         yield (
             "Note: these storms ran off over a tenth more or less than modeled, "
             f"so check the background and --area or --volume: {', '.join(names)}."

@@ -19,7 +19,7 @@ proof fn same_least_loss(
   claim is_least_loss(loss, rain, method, other)
 }
 
-proof fn loss_balances(
+proof fn loss_keeps_runoff_depth(
   net: [Fraction],
   loss: Loss,
   record: Record,
@@ -28,7 +28,7 @@ proof fn loss_balances(
 ) {
   require is_loss_of(loss, record, question, method),
     is_net(net, record.rain, method, ratio(loss.amount))
-  claim is_balanced(net, record, question)
+  claim keeps_runoff_depth(net, record, question)
 
   left = net_to(record.rain, method, ratio(loss.amount), net.size)
   totals_agree(net, record.rain, method, ratio(loss.amount), net.size)

@@ -153,7 +153,7 @@ proof fn runoff_carries_over(
 proof fn tenth_carries_over(sums: RunoffSums, observed: Ratio, modeled: Ratio, scale: Int) {
   require is_over(observed, sums.observed.value(), scale),
     is_over(modeled, sums.modeled.value(), scale)
-  claim rules.is_off_by_a_tenth(observed, modeled) == are_unbalanced(sums)
+  claim rules.is_off_by_a_tenth(observed, modeled) == are_off_by_a_tenth(sums)
 
   excess = sums.observed.value() - sums.modeled.value()
   tenth = Ratio { above: 1, below: 10 }
@@ -168,7 +168,7 @@ proof fn tenth_carries_over(sums: RunoffSums, observed: Ratio, modeled: Ratio, s
   )
 }
 
-pub proof fn balance_carries_over(
+pub proof fn off_by_a_tenth_carries_over(
   sums: RunoffSums,
   storm: Storm,
   record: Record,
@@ -178,7 +178,7 @@ pub proof fn balance_carries_over(
 ) {
   require scale.value() > 0, is_scaled_storm(storm, record, background, scale)
   require are_sums_of(sums, storm, response)
-  claim rules.is_unbalanced(record, background, response) == are_unbalanced(sums)
+  claim rules.is_storm_off_by_a_tenth(record, background, response) == are_off_by_a_tenth(sums)
 
   both = scale.value() * response.denominator.value()
   hours = range_list(0, record.flow.size)
