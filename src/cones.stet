@@ -11,7 +11,8 @@ part proofs/cones
 pub type Side = Int where -1 <= it <= 1
 
 // A change's dot product with `normal` is zero if `side` is 0, and otherwise zero or of that sign.
-pub data Wall { normal: Vector, side: Side, edge: Vector }
+// `direction` is that of the wall's edge, which leaves this wall and stays on the others.
+pub data Wall { normal: Vector, side: Side, direction: Vector }
 
 pub spec fn dot(normal: Vector, change: [Int]) -> Int {
   range_list(0, change.size).sum(hour => part_of(normal, hour) * change[hour])
@@ -34,15 +35,15 @@ pub spec fn delays(change: [Int]) -> Bool {
 
 spec fn edge_delays(wall: Wall, hours: Int) -> Bool {
   every hour in 0..hours {
-    if (every earlier in 0..hour { part_of(wall.edge, earlier) == 0 }) {
-      wall.side * part_of(wall.edge, hour) <= 0
+    if (every earlier in 0..hour { part_of(wall.direction, earlier) == 0 }) {
+      wall.side * part_of(wall.direction, hour) <= 0
     }
   }
 }
 
 // One cell of the edges' matrix times the normals' matrix.
 spec fn product(walls: [Wall], row: Int, column: Int) -> Int {
-  walls.sum(wall => part_of(wall.edge, row) * part_of(wall.normal, column))
+  walls.sum(wall => part_of(wall.direction, row) * part_of(wall.normal, column))
 }
 
 spec fn is_inverse_row(walls: [Wall], row: Int, hours: Int) -> Bool {
@@ -60,7 +61,7 @@ fn check_edge(wall: Wall, hours: Size) -> Bool {
   claim if result { edge_delays(wall, hours) }
 
   for hour in 0..hours {
-    part = wall.edge.parts.get(hour) else continue
+    part = wall.direction.parts.get(hour) else continue
     if not part.is_zero() { return wall.side * part.sign() <= 0 }
   }
 
@@ -74,7 +75,7 @@ fn check_row(walls: [Wall], row: Size, hours: Size) -> Bool {
   for at, wall in walls {
     invariant every column, cell in cells { cell.value() == product(walls[..at], row, column) }
 
-    if wall.edge.parts.get(row) is some(part) { add_multiple(edit cells, part, wall.normal) }
+    if wall.direction.parts.get(row) is some(part) { add_multiple(edit cells, part, wall.normal) }
   }
 
   for column, cell in cells {

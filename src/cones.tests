@@ -1,7 +1,7 @@
 import ./samples { vector_of }
 
-fn wall(normal: [Int], side: Side, edge: [Int]) -> Wall {
-  Wall { normal: vector_of(normal), side, edge: vector_of(edge) }
+fn wall(normal: [Int], side: Side, direction: [Int]) -> Wall {
+  Wall { normal: vector_of(normal), side, direction: vector_of(direction) }
 }
 
 // The volume of a response of two hours can't change.

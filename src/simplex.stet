@@ -29,8 +29,9 @@ data Plane { kind: Kind, normal: Vector, target: Fraction, factor: Integer = Int
 
 data Problem { hours: Size, planes: List<Plane> }
 
-// A way out of a corner, and how fast the error changes along it.
-data Move { edge: Size, direction: Vector, slope: Integer }
+// A way out of a corner, along the edge at `edge_index` in its list, and how fast the error changes
+// along it.
+data Move { edge_index: Size, direction: Vector, slope: Integer }
 
 // Where a move meets a plane, and how fast it closes the gap.
 data Crossing { plane: Size, distance: Fraction, rate: Integer }
@@ -133,10 +134,10 @@ fn Problem.best_move(self, corner: Corner, gaps: [Integer], tiebreak: Tiebreak) 
     edge = corner.edges[at]
     move = match @planes[edge.plane].kind {
       :volume => continue
-      :floor(_) => Move { edge: at, direction: edge.direction, slope: gain.neg() }
+      :floor(_) => Move { edge_index: at, direction: edge.direction, slope: gain.neg() }
       // A reading can be left on either side, at the cost of missing it.
       :reading(_) => Move {
-        edge: at,
+        edge_index: at,
         direction: edge.direction.times(Integer.from_int(if gain.sign() < 0 { -1 } else { 1 })),
         slope: corner.determinant.mul(@planes[edge.plane].factor).sub(gain.abs()),
       }
@@ -200,7 +201,7 @@ fn Problem.descend(
     }
 
     plane = @end_of(move, gaps)
-    corner.pivot(move.edge, plane, @planes[plane].normal)
+    corner.pivot(move.edge_index, plane, @planes[plane].normal)
   }
 }
 

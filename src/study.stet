@@ -91,7 +91,8 @@ fn response_hours(storms: [Storm], asked: Hours?) -> Hours {
   hours
 }
 
-fn has_reading_after_rain(storm: Storm, lag: Int) -> Bool {
+// Some reading was taken exactly `lag` hours after an hour of rain.
+fn is_read_at_lag(storm: Storm, lag: Int) -> Bool {
   any hour in lag..storm.flow.size {
     storm.flow[hour] is not none and not storm.rain[hour - lag].is_zero()
   }
@@ -102,7 +103,7 @@ fn unseen_in(storms: [Storm], hours: Hours) -> List<Int> {
 
   prove every storm in storms {
     if is_read_after_rain(storm, hours) {
-      any lag in 0..hours { has_reading_after_rain(storm, lag) }
+      any lag in 0..hours { is_read_at_lag(storm, lag) }
     }
   } by {
     reading_has_lag(storm, hours)
@@ -110,7 +111,7 @@ fn unseen_in(storms: [Storm], hours: Hours) -> List<Int> {
 
   List
     .filled_by(hours, lag => Int(lag))
-    .filter(lag => not storms.any(storm => has_reading_after_rain(storm, lag)))
+    .filter(lag => not storms.any(storm => is_read_at_lag(storm, lag)))
 }
 
 fn overall_runoff(sums: [RunoffSums]) -> OverallRunoff {

@@ -18,7 +18,8 @@ pub type Tiebreak = earliest | latest
 // What a plane stands for. A floor is where one hour's flow is zero.
 pub type Kind = floor(hour: Size) | volume | reading(equation: Size)
 
-// A way to leave one of a corner's planes and stay on the others.
+// One of a corner's edges, as the search hands it to this check. It names the plane that it leaves
+// by what that stands for, so the check needn't trust the search's list of planes.
 pub data Exit { kind: Kind, direction: Vector }
 
 // A response, and the edges of the corner that it's in.
@@ -72,7 +73,7 @@ fn wall_at(
   hours = flows.numerators.size
   match exit.kind {
     :volume => {
-      wall = Wall { normal: Vector.ones(hours), side: 0, edge: exit.direction }
+      wall = Wall { normal: Vector.ones(hours), side: 0, direction: exit.direction }
       prove every other: Series {
         if is_rival(other, flows, equations, weights, volume) { allows(wall, change(flows, other)) }
       } by {
@@ -87,7 +88,7 @@ fn wall_at(
       wall = Wall {
         normal: Vector.unit(hour),
         side: if is_best_lag { 1 } else { 0 },
-        edge: exit.direction,
+        direction: exit.direction,
       }
 
       prove every other: Series {
@@ -105,7 +106,7 @@ fn wall_at(
       wall = Wall {
         normal: equations[at].rain,
         side: if is_full { -weight.sign() } else { 0 },
-        edge: exit.direction,
+        direction: exit.direction,
       }
 
       prove every other: Series {

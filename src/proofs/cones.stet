@@ -2,12 +2,12 @@ part of cones
 
 // What one wall's edge adds to one hour of the change.
 spec fn share(wall: Wall, change: [Int], hour: Int) -> Int {
-  part_of(wall.edge, hour) * dot(wall.normal, change)
+  part_of(wall.direction, hour) * dot(wall.normal, change)
 }
 
 spec fn term(wall: Wall, change: [Int], hour: Int, column: Int) -> Int {
   if not (0 <= column < change.size) { return 0 }
-  part_of(wall.edge, hour) * part_of(wall.normal, column) * change[column]
+  part_of(wall.direction, hour) * part_of(wall.normal, column) * change[column]
 }
 
 // The change is a mix of the edges.
@@ -21,7 +21,7 @@ proof fn shares_add_up(walls: [Wall], change: [Int], hour: Int) {
   } by {
     sum_scaled(
       columns,
-      part_of(wall.edge, hour),
+      part_of(wall.direction, hour),
       column => part_of(wall.normal, column) * change[column],
       column => term(wall, change, hour, column),
     )
@@ -34,7 +34,7 @@ proof fn shares_add_up(walls: [Wall], change: [Int], hour: Int) {
     sum_scaled(
       walls,
       change[column],
-      wall => part_of(wall.edge, hour) * part_of(wall.normal, column),
+      wall => part_of(wall.direction, hour) * part_of(wall.normal, column),
       wall => term(wall, change, hour, column),
     )
   }
