@@ -1,11 +1,13 @@
 // What the words on losses mean, in the user's own units. These definitions are only for claims.
 import ./fractions { Fraction }
+import ./losses { Loss, NetStorm }
 import ./net_rain { LossMethod }
 import ./ratios {
   Ratio, at_most, beyond, equals, minus, plus, ratio, sum_of_all, sum_to, times, whole, zero,
 }
 import ./records { Record }
 import ./rules { depth_in }
+import ./study { Question }
 
 pub spec fn net_in(rain: [Fraction], method: LossMethod, loss: Ratio, hour: Int) -> Ratio {
   depth = depth_in(rain, hour)
@@ -156,4 +158,48 @@ pub spec fn lacks_an_end(record: Record) -> Bool {
     and record.loss is none
     and record.flow.size > 0
     and record.flow[record.flow.size - 1] is none
+}
+
+// The loss is the given one, or 0 without rain, or else the one that the storm's runoff depth
+// gives.
+pub spec fn is_loss_of(loss: Loss, record: Record, question: Question, method: LossMethod) -> Bool {
+  is_unmeasured =
+    loss.bridged == 0 and not loss.exceeds_rain and not loss.ends_high and not loss.falls_low
+  if record.loss is some(given) { return is_unmeasured and loss.amount == given }
+  if not has_rain(record) { return is_unmeasured and equals(ratio(loss.amount), zero()) }
+
+  background = record.background else question.background
+  any first in 0..record.flow.size {
+    depth = runoff_depth(record.flow, background, first, question.volume)
+    is_first_rain(record, first)
+      and is_least_loss(ratio(loss.amount), record.rain, method, depth)
+      and loss.bridged == record.flow[first..].count(reading => reading is none)
+      and loss.exceeds_rain == (not at_most(depth, sum_of_all(record.rain)))
+      and loss.ends_high == ends_high(record.flow, background, first)
+      and loss.falls_low == falls_low(record.flow, background, first)
+  }
+}
+
+// The storm is that record less its loss. Its readings are the same, so a gap is still a gap.
+pub spec fn is_net_of(storm: NetStorm, record: Record, method: LossMethod) -> Bool {
+  storm.record.name == record.name
+    and storm.record.background == record.background
+    and storm.record.flow == record.flow
+    and is_net(storm.record.rain, record.rain, method, ratio(storm.loss.amount))
+    and is_within(storm.record.rain, record.rain)
+    and equals(ratio(storm.gauge_total), sum_of_all(record.rain))
+    and equals(ratio(storm.net_total), sum_of_all(storm.record.rain))
+}
+
+// Unless its loss is given, a storm keeps exactly its runoff depth, if that much rain fell.
+pub spec fn keeps_runoff_depth(net: [Fraction], record: Record, question: Question) -> Bool {
+  every first in 0..record.flow.size {
+    depth =
+      runoff_depth(record.flow, record.background else question.background, first, question.volume)
+    if record.loss is none
+        and is_first_rain(record, first)
+        and at_most(depth, sum_of_all(record.rain)) {
+      equals(sum_of_all(net), depth)
+    }
+  }
 }

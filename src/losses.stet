@@ -2,8 +2,8 @@
 import big { Integer }
 import ./fractions { Fraction, add_up }
 import ./loss_rules {
-  has_rain, is_first_rain, is_least_loss, is_net, is_within, lacks_an_end, net_to, runoff_depth,
-  runoff_to,
+  is_first_rain, is_least_loss, is_loss_of, is_net, is_net_of, is_within, keeps_runoff_depth,
+  lacks_an_end, net_to, runoff_depth, runoff_to,
 }
 import ./net_rain { LossMethod, least_loss, net_rain, totals_agree }
 import ./ratios { Ratio, at_most, equals, equals_through, ratio, same_order, sum_of_all, zero }
@@ -39,26 +39,6 @@ pub data NoLastReading { storm: Text }
 pub fn NoLastReading.message(self) -> Text {
   "the loss of storm {@storm} can't be found, since its last reading is missing; "
     + "give its loss in a loss column, or end its rows at a reading"
-}
-
-// The loss is the given one, or 0 without rain, or else the one that the storm's runoff depth
-// gives.
-pub spec fn is_loss_of(loss: Loss, record: Record, question: Question, method: LossMethod) -> Bool {
-  is_unmeasured =
-    loss.bridged == 0 and not loss.exceeds_rain and not loss.ends_high and not loss.falls_low
-  if record.loss is some(given) { return is_unmeasured and loss.amount == given }
-  if not has_rain(record) { return is_unmeasured and equals(ratio(loss.amount), zero()) }
-
-  background = record.background else question.background
-  any first in 0..record.flow.size {
-    depth = runoff_depth(record.flow, background, first, question.volume)
-    is_first_rain(record, first)
-      and is_least_loss(ratio(loss.amount), record.rain, method, depth)
-      and loss.bridged == record.flow[first..].count(reading => reading is none)
-      and loss.exceeds_rain == (not at_most(depth, sum_of_all(record.rain)))
-      and loss.ends_high == loss_rules.ends_high(record.flow, background, first)
-      and loss.falls_low == loss_rules.falls_low(record.flow, background, first)
-  }
 }
 
 fn loss_of(record: Record, question: Question, method: LossMethod) -> Loss {
@@ -97,30 +77,6 @@ fn loss_of(record: Record, question: Question, method: LossMethod) -> Loss {
     exceeds_rain: depth.compare(gauge_total) > 0,
     ends_high: measured.ends_high,
     falls_low: measured.falls_low,
-  }
-}
-
-// The storm is that record less its loss. Its readings are the same, so a gap is still a gap.
-pub spec fn is_net_of(storm: NetStorm, record: Record, method: LossMethod) -> Bool {
-  storm.record.name == record.name
-    and storm.record.background == record.background
-    and storm.record.flow == record.flow
-    and is_net(storm.record.rain, record.rain, method, ratio(storm.loss.amount))
-    and is_within(storm.record.rain, record.rain)
-    and equals(ratio(storm.gauge_total), sum_of_all(record.rain))
-    and equals(ratio(storm.net_total), sum_of_all(storm.record.rain))
-}
-
-// Unless its loss is given, a storm keeps exactly its runoff depth, if that much rain fell.
-pub spec fn keeps_runoff_depth(net: [Fraction], record: Record, question: Question) -> Bool {
-  every first in 0..record.flow.size {
-    depth =
-      runoff_depth(record.flow, record.background else question.background, first, question.volume)
-    if record.loss is none
-        and is_first_rain(record, first)
-        and at_most(depth, sum_of_all(record.rain)) {
-      equals(sum_of_all(net), depth)
-    }
   }
 }
 

@@ -2,6 +2,7 @@
 // definitions are only for claims, and know nothing of the scale that the code works in.
 //
 // Where a record is passed with a background, that's the river's, for a record without its own.
+import ./fitting { Fit }
 import ./fractions { Fraction }
 import ./ratios {
   Ratio, at_most, distance, equals, minus, plus, ratio, ratio_at, times, total, total_over, zero,
@@ -9,6 +10,7 @@ import ./ratios {
 import ./records { Record }
 import ./responses { is_allowed }
 import ./series { Series }
+import ./study { Leftover, Question, Smoothed }
 
 // No rain falls outside the record.
 pub spec fn depth_in(rain: [Fraction], hour: Int) -> Ratio {
@@ -50,6 +52,30 @@ pub spec fn total_error(records: [Record], background: Fraction, response: Serie
   total(records.map(record => storm_error(record, background, response)))
 }
 
+// The leftover is that of this record, and has the error that the response leaves in it.
+pub spec fn describes(
+  left: Leftover,
+  record: Record,
+  background: Fraction,
+  response: Series,
+) -> Bool {
+  left.storm == record.name
+    and equals(ratio(left.background), ratio(record.background else background))
+    and left.readings == record.flow.count(flow => flow is not none)
+    and left.missing == record.flow.count(flow => flow is none)
+    and equals(ratio(left.error), storm_error(record, background, response))
+}
+
+pub spec fn describes_all(
+  leftovers: [Leftover],
+  records: [Record],
+  background: Fraction,
+  response: Series,
+) -> Bool {
+  leftovers.size == records.size
+    and every at, record in records { describes(leftovers[at], record, background, response) }
+}
+
 // The hour's reading less the background. An hour with no reading counts for nothing.
 pub spec fn observed_in(record: Record, background: Fraction, hour: Int) -> Ratio {
   if not (0 <= hour < record.flow.size) { return zero() }
@@ -80,6 +106,19 @@ pub spec fn is_storm_off_by_a_tenth(
     total(hours.map(hour => observed_in(record, background, hour))),
     total(hours.map(hour => modeled_in(record, background, response, hour))),
   )
+}
+
+// Among the first `count` storms, the names of those that are off by a tenth.
+pub spec fn names_off_by_a_tenth(
+  records: [Record],
+  background: Fraction,
+  response: Series,
+  count: Int,
+) -> [Text] {
+  if not (0 < count <= records.size) { return [] }
+  earlier = names_off_by_a_tenth(records, background, response, count - 1)
+  last = records[count - 1]
+  if is_storm_off_by_a_tenth(last, background, response) { earlier + [last.name] } else { earlier }
 }
 
 // No response of the same length and volume has less error.
@@ -121,6 +160,16 @@ pub spec fn predicts(
     }
 }
 
+// There's a prediction from the response, and one from its rival, unless there's no new rain.
+pub spec fn are_predictions(predictions: [Series], question: Question, fit: Fit) -> Bool {
+  if question.new_rain.size == 0 { return predictions.size == 0 }
+  predictions.size == (if fit.rival is none { 1 } else { 2 })
+    and predicts(predictions[0], question.new_rain, question.background, fit.response.flows)
+    and if fit.rival is some(rival) {
+      predicts(predictions[1], question.new_rain, question.background, rival.flows)
+    }
+}
+
 pub spec fn stays_above(flows: Series, background: Fraction) -> Bool {
   every hour in 0..flows.numerators.size { at_most(ratio(background), ratio_at(flows, hour)) }
 }
@@ -140,6 +189,21 @@ pub spec fn is_smoothed(flows: Series, fitted: Series) -> Bool {
   flows.numerators.size == fitted.numerators.size and every hour in 0..flows.numerators.size {
     equals(ratio_at(flows, hour), smoothed_flow(fitted, hour))
   }
+}
+
+// The errors are those that the smoothed response leaves. If there's new rain, the prediction is
+// its own too.
+pub spec fn follows_from_response(
+  smoothed: Smoothed,
+  records: [Record],
+  question: Question,
+) -> Bool {
+  response = smoothed.response.flows
+  describes_all(smoothed.leftovers, records, question.background, response)
+    and (smoothed.prediction is none) == (question.new_rain.size == 0)
+    and if smoothed.prediction is some(flows) {
+      predicts(flows, question.new_rain, question.background, response)
+    }
 }
 
 pub spec fn is_rain(depths: [Fraction]) -> Bool {

@@ -121,30 +121,13 @@ fn overall_runoff(sums: [RunoffSums]) -> OverallRunoff {
   if observed.mul_int(2).compare(modeled) < 0 { :under_half } else { :similar }
 }
 
-// Among the first `count` storms, the names of those that are off by a tenth.
-pub spec fn names_off_by_a_tenth(
-  records: [Record],
-  background: Fraction,
-  response: Series,
-  count: Int,
-) -> [Text] {
-  if not (0 < count <= records.size) { return [] }
-  earlier = names_off_by_a_tenth(records, background, response, count - 1)
-  last = records[count - 1]
-  if rules.is_storm_off_by_a_tenth(last, background, response) {
-    earlier + [last.name]
-  } else {
-    earlier
-  }
-}
-
 fn storms_off_by_a_tenth(records: [Record], sums: [RunoffSums]) -> List<Text> {
   proved require sums.size == records.size
   claim every background: Fraction, response: Series {
     if every at, record in records {
       are_off_by_a_tenth(sums[at]) == rules.is_storm_off_by_a_tenth(record, background, response)
     } {
-      result == names_off_by_a_tenth(records, background, response, records.size)
+      result == rules.names_off_by_a_tenth(records, background, response, records.size)
     }
   }
 
@@ -155,7 +138,7 @@ fn storms_off_by_a_tenth(records: [Record], sums: [RunoffSums]) -> List<Text> {
         are_off_by_a_tenth(sums[done])
           == rules.is_storm_off_by_a_tenth(records[done], background, response)
       } {
-        names == names_off_by_a_tenth(records, background, response, at)
+        names == rules.names_off_by_a_tenth(records, background, response, at)
       }
     }
 
@@ -165,24 +148,10 @@ fn storms_off_by_a_tenth(records: [Record], sums: [RunoffSums]) -> List<Text> {
   names
 }
 
-// The leftover is that of this record, and has the error that the response leaves in it.
-pub spec fn describes(
-  left: Leftover,
-  record: Record,
-  background: Fraction,
-  response: Series,
-) -> Bool {
-  left.storm == record.name
-    and equals(ratio(left.background), ratio(record.background else background))
-    and left.readings == record.flow.count(flow => flow is not none)
-    and left.missing == record.flow.count(flow => flow is none)
-    and equals(ratio(left.error), rules.storm_error(record, background, response))
-}
-
 fn leftover(record: Record, storm: Storm, scale: Integer, response: Series) -> Leftover {
   claim every background: Fraction {
     if is_scaled_storm(storm, record, background, scale) {
-      describes(result, record, background, response)
+      rules.describes(result, record, background, response)
     }
   } by {
     scaling.storm_carries_over(storm, record, background, scale, response)
@@ -197,16 +166,6 @@ fn leftover(record: Record, storm: Storm, scale: Integer, response: Series) -> L
   }
 }
 
-pub spec fn describes_all(
-  leftovers: [Leftover],
-  records: [Record],
-  background: Fraction,
-  response: Series,
-) -> Bool {
-  leftovers.size == records.size
-    and every at, record in records { describes(leftovers[at], record, background, response) }
-}
-
 fn leftovers_for(
   records: [Record],
   storms: [Storm],
@@ -215,7 +174,7 @@ fn leftovers_for(
 ) -> List<Leftover> {
   claim every background: Fraction {
     if are_scaled_storms(storms, records, background, scale) {
-      describes_all(result, records, background, response)
+      rules.describes_all(result, records, background, response)
     }
   }
 
@@ -281,9 +240,7 @@ pub fn study(records: [Record], question: Question) -> Findings {
 
   // Each storm has its own leftover error, and the total is their sum.
   claim if succeeds {
-    result.leftovers.size == records.size and every at, record in records {
-      describes(result.leftovers[at], record, question.background, result.fit.response.flows)
-    }
+    rules.describes_all(result.leftovers, records, question.background, result.fit.response.flows)
   }
 
   claim if succeeds {
@@ -295,8 +252,9 @@ pub fn study(records: [Record], question: Question) -> Findings {
 
   // The storms that ran off unlike the fitted response are named, in order, and no others.
   claim if succeeds {
-    result.off_by_a_tenth
-      == names_off_by_a_tenth(records, question.background, result.fit.response.flows, records.size)
+    result.off_by_a_tenth == rules.names_off_by_a_tenth(
+      records, question.background, result.fit.response.flows, records.size,
+    )
   }
 
   // The verdict can't contradict the total.
@@ -305,7 +263,10 @@ pub fn study(records: [Record], question: Question) -> Findings {
   }
 
   // The predictions follow from the response, and rain never lowers the river.
-  claim if succeeds { are_predictions(result.predictions, question, result.fit) }
+  claim if succeeds {
+    rules.are_predictions(result.predictions, question, result.fit)
+  }
+
   claim if succeeds {
     every flows in result.predictions { rules.stays_above(flows, question.background) }
   }
@@ -315,7 +276,7 @@ pub fn study(records: [Record], question: Question) -> Findings {
   claim if succeeds { (result.smoothed is not none) == question.smooth }
   claim if succeeds and result.smoothed is some(smoothed) {
     rules.is_smoothed(smoothed.response.flows, result.fit.response.flows)
-      and follows_from_response(smoothed, records, question)
+      and rules.follows_from_response(smoothed, records, question)
   }
 
   // Smoothing neither loses water nor makes any, even at the ends, and rain still never lowers the
@@ -404,38 +365,13 @@ fn prediction(question: Question, response: Series, scale: Integer) -> Series {
   flows
 }
 
-// There's a prediction from the response, and one from its rival, unless there's no new rain.
-pub spec fn are_predictions(predictions: [Series], question: Question, fit: Fit) -> Bool {
-  if question.new_rain.size == 0 { return predictions.size == 0 }
-  predictions.size == (if fit.rival is none { 1 } else { 2 })
-    and rules.predicts(predictions[0], question.new_rain, question.background, fit.response.flows)
-    and if fit.rival is some(rival) {
-      rules.predicts(predictions[1], question.new_rain, question.background, rival.flows)
-    }
-}
-
 fn predictions_for(question: Question, fit: Fit, scale: Integer) -> List<Series> {
   proved require scale.value() > 0, rules.is_rain(question.new_rain)
-  claim are_predictions(result, question, fit)
+  claim rules.are_predictions(result, question, fit)
   claim every flows in result { rules.stays_above(flows, question.background) }
 
   if question.new_rain.is_empty() { return [] }
   fit.candidates().map(response => prediction(question, response, scale))
-}
-
-// The errors are those that the smoothed response leaves. If there's new rain, the prediction is
-// its own too.
-pub spec fn follows_from_response(
-  smoothed: Smoothed,
-  records: [Record],
-  question: Question,
-) -> Bool {
-  response = smoothed.response.flows
-  describes_all(smoothed.leftovers, records, question.background, response)
-    and (smoothed.prediction is none) == (question.new_rain.size == 0)
-    and if smoothed.prediction is some(flows) {
-      rules.predicts(flows, question.new_rain, question.background, response)
-    }
 }
 
 fn smoothed_for(
@@ -451,7 +387,7 @@ fn smoothed_for(
   claim if result is some(smoothed) {
     rules.is_smoothed(smoothed.response.flows, fitted.flows)
       and smoothed.response.volume == fitted.volume
-      and follows_from_response(smoothed, records, question)
+      and rules.follows_from_response(smoothed, records, question)
       and if smoothed.prediction is some(flows) { rules.stays_above(flows, question.background) }
   }
 
