@@ -2,12 +2,12 @@
 import ./fractions { Fraction }
 import ./losses { Loss, NetStorm }
 import ./net_rain { LossMethod }
+import ./questions { Question }
 import ./ratios {
   Ratio, at_most, beyond, equals, minus, plus, ratio, sum_of_all, sum_to, times, whole, zero,
 }
 import ./records { Record }
 import ./rules { depth_in }
-import ./study { Question }
 
 pub spec fn net_in(rain: [Fraction], method: LossMethod, loss: Ratio, hour: Int) -> Ratio {
   depth = depth_in(rain, hour)

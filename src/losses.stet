@@ -6,11 +6,11 @@ import ./loss_rules {
   lacks_an_end, net_to, runoff_depth, runoff_to,
 }
 import ./net_rain { LossMethod, least_loss, net_rain, totals_agree }
+import ./questions { Question, Refusal }
 import ./ratios { Ratio, at_most, equals, equals_through, ratio, same_order, sum_of_all, zero }
 import ./records { Record }
 import ./rules { is_rain }
 import ./runoff
-import ./study { Question, Refusal }
 
 part proofs/losses
 

@@ -8,11 +8,12 @@ import unicode
 import ./fractions { Fraction }
 import ./losses { NoLastReading, take_out }
 import ./net_rain { LossMethod }
+import ./questions { Hours, Question, Refusal }
 import ./ratios { Ratio, equals, ratio, times }
 import ./records { RecordError }
 import ./report { Notation, report }
 import ./rules
-import ./study { Hours, Question, Refusal, study }
+import ./study { study }
 
 type Positive = Fraction where it.sign() > 0, "has to be more than 0"
 

@@ -4,13 +4,14 @@
 // Where a record is passed with a background, that's the river's, for a record without its own.
 import ./fitting { Fit }
 import ./fractions { Fraction }
+import ./questions { Question }
 import ./ratios {
   Ratio, at_most, distance, equals, minus, plus, ratio, ratio_at, times, total, total_over, zero,
 }
 import ./records { Record }
 import ./responses { is_allowed }
 import ./series { Series }
-import ./study { Leftover, Question, Smoothed }
+import ./study { Leftover, Smoothed }
 
 // No rain falls outside the record.
 pub spec fn depth_in(rain: [Fraction], hour: Int) -> Ratio {

@@ -1,7 +1,9 @@
 // Goes from the storms' records to all that the report says, in the user's own units.
 import big { Integer }
+import ./coverage { response_hours, unseen_in }
 import ./fitting { Fit, settles }
 import ./fractions { Fraction }
+import ./questions { Question, Refusal }
 import ./ratios { equals, ratio, ratio_at }
 import ./records { Record }
 import ./responses { Response, carries, is_nonnegative }
@@ -10,23 +12,7 @@ import ./scaling {
   amounts_in, are_scaled_storms, common_scale, is_scaled_storm, scaled, scaled_storms,
 }
 import ./series { Series, sum }
-import ./storms {
-  RunoffSums, Storm, are_off_by_a_tenth, is_covered, is_read_after_rain, predict, rain_in,
-  total_error,
-}
-
-part proofs/study
-
-pub type Hours = Int where it >= 1
-
-// `new_rain` is empty if no prediction is wanted.
-pub data Question {
-  background: Fraction,
-  volume: Fraction,
-  hours: Hours? = none,
-  new_rain: List<Fraction> = [],
-  smooth: Bool = false,
-}
+import ./storms { RunoffSums, Storm, are_off_by_a_tenth, predict, total_error }
 
 pub data Leftover {
   storm: Text,
@@ -53,65 +39,6 @@ pub data Findings {
   unseen_hours: List<Int>,     // the hours of the response that no reading depends on
   predictions: List<Series>,   // one for each of `fit.candidates()`, if there's new rain
   smoothed: Smoothed?,         // if the question asks for it
-}
-
-pub type Refusal = nothing_to_fit | too_long(longest: Int)
-
-pub fn Refusal.message(self) -> Text {
-  match self {
-    :nothing_to_fit => "there's nothing to fit, since no flow reading depends on any rain"
-    :too_long(longest) =>
-      "--hours can't be more than {longest}, since no record runs longer from its first rain"
-  }
-}
-
-// Returns the length that was asked for, or else that of the longest recession in any storm.
-fn response_hours(storms: [Storm], asked: Hours?) -> Hours {
-  claim if succeeds and asked is some(hours) { result == hours }
-  claim if succeeds and asked is none {
-    every storm in storms { is_covered(storm, result) }
-  }
-
-  claim if any storm in storms {
-    storm.first_rain() is some(first) and first + (asked else 1) <= storm.flow.size
-  } {
-    succeeds
-  }
-
-  var longest_record = 0, longest_recession = 0
-  for storm in storms {
-    first = storm.first_rain() else continue
-    longest_record = max(longest_record, storm.flow.size - first)
-    longest_recession = max(longest_recession, storm.longest_recession())
-  }
-
-  if longest_record == 0 { fail Refusal.nothing_to_fit }
-  hours = asked else return longest_recession
-  if hours > longest_record { fail Refusal.too_long(longest_record) }
-  hours
-}
-
-// Some reading was taken exactly `lag` hours after an hour of rain.
-fn is_read_at_lag(storm: Storm, lag: Int) -> Bool {
-  any hour in lag..storm.flow.size {
-    storm.flow[hour] is not none and not storm.rain[hour - lag].is_zero()
-  }
-}
-
-fn unseen_in(storms: [Storm], hours: Hours) -> List<Int> {
-  claim if any storm in storms { is_read_after_rain(storm, hours) } { result.size < hours }
-
-  prove every storm in storms {
-    if is_read_after_rain(storm, hours) {
-      any lag in 0..hours { is_read_at_lag(storm, lag) }
-    }
-  } by {
-    reading_has_lag(storm, hours)
-  }
-
-  List
-    .filled_by(hours, lag => Int(lag))
-    .filter(lag => not storms.any(storm => is_read_at_lag(storm, lag)))
 }
 
 fn overall_runoff(sums: [RunoffSums]) -> OverallRunoff {

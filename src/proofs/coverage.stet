@@ -1,4 +1,4 @@
-part of study
+part of coverage
 
 proof fn reading_has_lag(storm: Storm, hours: Int) {
   claim if is_read_after_rain(storm, hours) {
