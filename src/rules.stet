@@ -4,6 +4,7 @@
 // Where a record is passed with a background, that's the river's, for a record without its own.
 import ./fitting { Fit }
 import ./fractions { Fraction }
+import ./leftovers { Leftover }
 import ./questions { Question }
 import ./ratios {
   Ratio, at_most, distance, equals, minus, plus, ratio, ratio_at, times, total, total_over, zero,
@@ -11,7 +12,7 @@ import ./ratios {
 import ./records { Record }
 import ./responses { is_allowed }
 import ./series { Series }
-import ./study { Leftover, Smoothed }
+import ./study { Smoothed }
 
 // No rain falls outside the record.
 pub spec fn depth_in(rain: [Fraction], hour: Int) -> Ratio {

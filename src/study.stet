@@ -3,28 +3,16 @@ import big { Integer }
 import ./coverage { response_hours, unseen_in }
 import ./fitting { Fit, settles }
 import ./fractions { Fraction }
+import ./leftovers { Leftover, leftovers_for }
 import ./questions { Question, Refusal }
 import ./ratios { equals, ratio, ratio_at }
 import ./records { Record }
 import ./responses { Response, carries, is_nonnegative }
 import ./rules
-import ./scaling {
-  amounts_in, are_scaled_storms, common_scale, is_scaled_storm, scaled, scaled_storms,
-}
-import ./series { Series, sum }
-import ./storms { RunoffSums, Storm, are_off_by_a_tenth, predict, total_error }
-
-pub data Leftover {
-  storm: Text,
-  background: Fraction,
-  readings: Int,
-  missing: Int,
-  error: Fraction,
-}
-
-// How the runoff in the readings compares with the model's, in all of the storms together. A factor
-// of more than two suggests that the volume is in the wrong units.
-pub type OverallRunoff = under_half | similar | over_twice
+import ./runoff_checks { OverallRunoff, overall_runoff, storms_off_by_a_tenth }
+import ./scaling { amounts_in, are_scaled_storms, common_scale, scaled, scaled_storms }
+import ./series { Series }
+import ./storms { Storm, are_off_by_a_tenth, predict, total_error }
 
 // The smoothed response, the error that it leaves in each storm, and its prediction for any new
 // rain.
@@ -39,73 +27,6 @@ pub data Findings {
   unseen_hours: List<Int>,     // the hours of the response that no reading depends on
   predictions: List<Series>,   // one for each of `fit.candidates()`, if there's new rain
   smoothed: Smoothed?,         // if the question asks for it
-}
-
-fn overall_runoff(sums: [RunoffSums]) -> OverallRunoff {
-  observed = sum(sums.map(storm => storm.observed))
-  modeled = sum(sums.map(storm => storm.modeled))
-  if observed.compare(modeled.mul_int(2)) > 0 { return :over_twice }
-  if observed.mul_int(2).compare(modeled) < 0 { :under_half } else { :similar }
-}
-
-fn storms_off_by_a_tenth(records: [Record], sums: [RunoffSums]) -> List<Text> {
-  proved require sums.size == records.size
-  claim every background: Fraction, response: Series {
-    if every at, record in records {
-      are_off_by_a_tenth(sums[at]) == rules.is_storm_off_by_a_tenth(record, background, response)
-    } {
-      result == rules.names_off_by_a_tenth(records, background, response, records.size)
-    }
-  }
-
-  var names = List<Text>()
-  for at, record in records {
-    invariant every background: Fraction, response: Series {
-      if every done in 0..at {
-        are_off_by_a_tenth(sums[done])
-          == rules.is_storm_off_by_a_tenth(records[done], background, response)
-      } {
-        names == rules.names_off_by_a_tenth(records, background, response, at)
-      }
-    }
-
-    if sums[at].is_off_by_a_tenth() { names.push(record.name) }
-  }
-
-  names
-}
-
-fn leftover(record: Record, storm: Storm, scale: Integer, response: Series) -> Leftover {
-  claim every background: Fraction {
-    if is_scaled_storm(storm, record, background, scale) {
-      rules.describes(result, record, background, response)
-    }
-  } by {
-    scaling.storm_carries_over(storm, record, background, scale, response)
-  }
-
-  Leftover {
-    storm: record.name,
-    background: Fraction { numerator: storm.background, denominator: scale },
-    readings: record.flow.count(flow => flow is not none),
-    missing: record.flow.count(flow => flow is none),
-    error: storm.error(response).over(scale),
-  }
-}
-
-fn leftovers_for(
-  records: [Record],
-  storms: [Storm],
-  scale: Integer,
-  response: Series,
-) -> List<Leftover> {
-  claim every background: Fraction {
-    if are_scaled_storms(storms, records, background, scale) {
-      rules.describes_all(result, records, background, response)
-    }
-  }
-
-  List.filled_by(records.size, at => leftover(records[at], storms[at], scale, response))
 }
 
 pub fn study(records: [Record], question: Question) -> Findings {
