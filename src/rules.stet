@@ -2,6 +2,9 @@
 // definitions are only for claims, and know nothing of the scale that the code works in.
 //
 // Where a record is passed with a background, that's the river's, for a record without its own.
+//
+// The arithmetic is defined in ratios.stet, which responses are allowed in responses.stet, and what
+// settles a tie in fitting.stet.
 import ./fitting { Fit }
 import ./fractions { Fraction }
 import ./leftovers { Leftover }
@@ -12,7 +15,7 @@ import ./ratios {
 import ./records { Record }
 import ./responses { is_allowed }
 import ./series { Series }
-import ./study { Smoothed }
+import ./smoothing { Smoothed }
 
 // No rain falls outside the record.
 pub spec fn depth_in(rain: [Fraction], hour: Int) -> Ratio {

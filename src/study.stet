@@ -1,22 +1,20 @@
-// Goes from the storms' records to all that the report says, in the user's own units.
-import big { Integer }
+// Goes from the storms' records to all that the report says, in the user's own units. The claims of
+// `study` are the program's promises about a fit, in terms that rules.stet defines.
 import ./coverage { response_hours, unseen_in }
 import ./fitting { Fit, settles }
 import ./fractions { Fraction }
 import ./leftovers { Leftover, leftovers_for }
+import ./predictions { predictions_for }
 import ./questions { Question, Refusal }
-import ./ratios { equals, ratio, ratio_at }
+import ./ratios { equals, ratio }
 import ./records { Record }
-import ./responses { Response, carries, is_nonnegative }
+import ./responses { carries, is_nonnegative }
 import ./rules
 import ./runoff_checks { OverallRunoff, overall_runoff, storms_off_by_a_tenth }
-import ./scaling { amounts_in, are_scaled_storms, common_scale, scaled, scaled_storms }
+import ./scaling { amounts_in, common_scale, scaled_storms }
 import ./series { Series }
-import ./storms { Storm, are_off_by_a_tenth, predict, total_error }
-
-// The smoothed response, the error that it leaves in each storm, and its prediction for any new
-// rain.
-pub data Smoothed { response: Response, leftovers: List<Leftover>, prediction: Series? }
+import ./smoothing { Smoothed, smoothed_for }
+import ./storms { are_off_by_a_tenth, total_error }
 
 pub data Findings {
   fit: Fit,
@@ -185,71 +183,6 @@ pub fn study(records: [Record], question: Question) -> Findings {
     unseen_hours,
     predictions: predictions_for(question, fit, scale),
     smoothed: smoothed_for(question, fit.response, records, storms, scale),
-  }
-}
-
-fn prediction(question: Question, response: Series, scale: Integer) -> Series {
-  proved require scale.value() > 0, rules.is_rain(question.new_rain), is_nonnegative(response)
-  claim rules.predicts(result, question.new_rain, question.background, response)
-  claim rules.stays_above(result, question.background)
-
-  rain = question.new_rain.map(depth => scaled(depth, scale))
-  background = scaled(question.background, scale)
-  flows = predict(rain, background, response).over(scale)
-  prove every hour in 0..flows.numerators.size {
-    equals(
-      ratio_at(flows, hour),
-      rules.flow_in(question.new_rain, question.background, response, hour),
-    )
-  } by {
-    scaling.prediction_carries_over(
-      rain, background, question.new_rain, question.background, scale, response, flows, hour,
-    )
-  }
-
-  proof scaling.background_carries_over(
-    background, question.background, scale, response.denominator, flows,
-  )
-  flows
-}
-
-fn predictions_for(question: Question, fit: Fit, scale: Integer) -> List<Series> {
-  proved require scale.value() > 0, rules.is_rain(question.new_rain)
-  claim rules.are_predictions(result, question, fit)
-  claim every flows in result { rules.stays_above(flows, question.background) }
-
-  if question.new_rain.is_empty() { return [] }
-  fit.candidates().map(response => prediction(question, response, scale))
-}
-
-fn smoothed_for(
-  question: Question,
-  fitted: Response,
-  records: [Record],
-  storms: [Storm],
-  scale: Integer,
-) -> Smoothed? {
-  proved require are_scaled_storms(storms, records, question.background, scale)
-  proved require rules.is_rain(question.new_rain)
-  claim (result is not none) == question.smooth
-  claim if result is some(smoothed) {
-    rules.is_smoothed(smoothed.response.flows, fitted.flows)
-      and smoothed.response.volume == fitted.volume
-      and rules.follows_from_response(smoothed, records, question)
-      and if smoothed.prediction is some(flows) { rules.stays_above(flows, question.background) }
-  }
-
-  if not question.smooth { return none }
-
-  response = fitted.smoothed()
-  Smoothed {
-    response,
-    leftovers: leftovers_for(records, storms, scale, response.flows),
-    prediction: if question.new_rain.is_empty() {
-      none
-    } else {
-      prediction(question, response.flows, scale)
-    },
   }
 }
 
