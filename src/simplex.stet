@@ -16,7 +16,15 @@ import ./series { Series, sum }
 import ./ties { Exit, Extreme, Kind, Tiebreak }
 import ./vectors { Vector, add_multiple }
 
+// Each nudge is drawn from 1 to this. With so many to choose from, it's very rare for the nudged
+// planes to share a corner by chance.
 const largest_nudge = 1 << 40
+
+// The readings, which are whole numbers, are magnified by 2 to this power before they're nudged. So
+// a nudge is at most 2^-56 of their unit, which is seldom enough to lead to the wrong corner. A
+// higher power would only lengthen the search's numbers. Neither constant can change the answer,
+// since a search that its nudges spoil starts again with twice the precision.
+const usual_precision = 96
 
 // `earliest` and `latest` both have the least error. Of all that do, one has the most flow in the
 // first hour, then in the second and so on, and the other has the least. `weights` has one weight
@@ -27,7 +35,9 @@ pub data Solution { earliest: Extreme, latest: Extreme, weights: Series }
 // normal, so missing the target costs that many times as much.
 data Plane { kind: Kind, normal: Vector, target: Fraction, factor: Integer = Integer.from_int(1) }
 
-data Problem { hours: Size, planes: List<Plane> }
+// `planes` has each hour's floor, then the volume at `volume_plane`, and then one plane for each
+// equation, in order, from `first_reading` to its end.
+data Problem { hours: Size, planes: List<Plane>, volume_plane: Size, first_reading: Size }
 
 // A way out of a corner, along the edge at `edge_index` in its list, and how fast the error changes
 // along it.
@@ -52,22 +62,25 @@ fn Plane.of_reading(at: Size, equation: Equation) -> Plane {
 }
 
 fn Problem.new(equations: [Equation], hours: Size, volume: Fraction) -> Problem {
+  // The floors have to come first, since `Corner.of_axes` numbers its planes by their hours.
   var planes = List.filled_by(hours, hour => Plane {
     kind: :floor(hour),
     normal: Vector.unit(hour),
     target: Fraction.whole(0),
   })
 
+  volume_plane = planes.size
   planes.push(Plane { kind: :volume, normal: Vector.ones(hours), target: volume })
+
+  first_reading = planes.size
   for at, equation in equations { planes.push(Plane.of_reading(at, equation)) }
-  Problem { hours, planes }
+  Problem { hours, planes, volume_plane, first_reading }
 }
 
-// The response whose whole volume arrives in the first hour.
+// The response whose whole volume arrives in the first hour. It's on every floor but that hour's.
 fn Problem.first_corner(self) -> Corner {
-  volume_plane = @hours
   var corner = Corner.of_axes(@hours)
-  corner.pivot(0, volume_plane, @planes[volume_plane].normal)
+  corner.pivot(0, @volume_plane, @planes[@volume_plane].normal)
   corner
 }
 
@@ -92,24 +105,27 @@ fn Problem.gains(self, corner: Corner, gaps: [Integer]) -> List<Integer> {
   corner.edges.map(edge => edge.direction.dot(pull))
 }
 
+// A move that leaves the error as it is leads to a response that ties, so the tiebreak judges it.
+fn Move.only_settles_tie(self) -> Bool { @slope.is_zero() }
+
 // The first hour whose flow the move changes, which is the one that decides a tiebreak.
 fn Move.first_change(self) -> Size {
   @direction.first_axis() else panic("an edge leads somewhere")
 }
 
 fn Move.improves(self, tiebreak: Tiebreak) -> Bool {
-  if not @slope.is_zero() { return @slope.sign() < 0 }
+  if not @only_settles_tie() { return @slope.sign() < 0 }
   (@direction.parts[@first_change()].sign() > 0) == (tiebreak is :earliest)
 }
 
 // A move improves on the error, or else on one hour's flow. Lower ranks matter more.
 fn Move.rank(self) -> Int {
-  if @slope.is_zero() { 1 + @first_change() } else { 0 }
+  if @only_settles_tie() { 1 + @first_change() } else { 0 }
 }
 
 // How fast the move changes what it improves on.
 fn Move.steepness(self) -> Fraction {
-  change = if @slope.is_zero() { @direction.parts[@first_change()] } else { @slope }
+  change = if @only_settles_tie() { @direction.parts[@first_change()] } else { @slope }
   Fraction {
     numerator: change.abs(),
     denominator: sum(@direction.parts.map((_, part) => part.abs())),
@@ -123,8 +139,10 @@ fn Move.beats(self, other: Move) -> Bool {
   order = @steepness().compare(other.steepness())
 
   // In a tiebreak the later of two equals wins, so that spare volume crosses a quiet stretch in one
-  // step, and not hour by hour.
-  order > 0 or (order == 0 and @slope.is_zero())
+  // step, and not hour by hour. Otherwise the earlier one stays. At the first corner many hours
+  // lower the error equally, and starting from the last made thousands of short storms take up to
+  // half as long again.
+  order > 0 or (order == 0 and @only_settles_tie())
 }
 
 // Returns the move that improves most on the corner, or none if the corner is the best.
@@ -233,8 +251,7 @@ fn Problem.weights(self, corner: Corner, gaps: [Integer]) -> Series {
     weights[plane] = gain.neg().mul(divide_exactly(common, @planes[plane].factor))
   }
 
-  first_reading = @hours + 1
-  Series { numerators: weights.split_off(first_reading), denominator: full }
+  Series { numerators: weights.split_off(@first_reading), denominator: full }
 }
 
 // Searches with the targets magnified by 2^precision, which makes the nudges that much smaller.
@@ -256,11 +273,13 @@ fn Problem.search(self, precision: Size) -> Solution? {
   Solution { earliest, latest: @response_at(corner), weights }
 }
 
+// `first_precision` is only a parameter so that tests can start too low, and make the search try
+// again.
 pub fn solve(
   equations: [Equation],
   hours: Size,
   volume: Fraction,
-  first_precision: Size = 96,
+  first_precision: Size = usual_precision,
 ) -> Solution {
   require hours > 0, volume.sign() > 0, first_precision > 0
 

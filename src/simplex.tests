@@ -5,7 +5,7 @@ import ./storms { Storm }
 // Returns the earliest and the latest response. The first precision makes the nudges far too large,
 // so that the search has to notice and try again.
 fn solved(storms: [Storm], hours: Size) -> (Text, Text) {
-  solution = solve(equations_of(storms, hours), hours, Fraction.whole(1), each(1, 96))
+  solution = solve(equations_of(storms, hours), hours, Fraction.whole(1), each(1, usual_precision))
   (written(solution.earliest.flows), written(solution.latest.flows))
 }
 
