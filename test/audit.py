@@ -1,9 +1,13 @@
 #!/usr/bin/env python3
-"""Runs the built program on generated storms, and audits its report in Python's own fractions."""
-import os
+"""Runs the built program on generated storms, and audits its report in Python's own fractions.
+
+Its arithmetic is kept apart from the model's on purpose, so that one slip can't be in both.
+"""
 import random
-import subprocess
 from fractions import Fraction
+
+import harness
+from model import Storm
 
 BACKGROUND = Fraction(21, 4)
 NEW_RAIN = [Fraction(2), Fraction(0), Fraction(1, 3)]
@@ -17,12 +21,12 @@ def flows(rain, response):
     return result
 
 
-def error(rain, readings, response):
-    pairs = zip(readings, flows(rain, response))
+def error(storm, response):
+    pairs = zip(storm.flow, flows(storm.rain, response))
     return sum(abs(reading - flow) for reading, flow in pairs if reading is not None)
 
 
-def make_storm(rng, response, wet_hours, wrong_share):
+def make_storm(rng, name, response, wet_hours, wrong_share):
     rain = [Fraction(rng.randint(1, 150), 10) for _ in range(wet_hours)]
     readings = flows(rain, response)
     for hour, flow in enumerate(readings):
@@ -30,44 +34,31 @@ def make_storm(rng, response, wet_hours, wrong_share):
             readings[hour] = None
         elif rng.random() < wrong_share:
             readings[hour] = round(flow * rng.randint(80, 120) / 100, 2)
-    return rain, readings
-
-
-def run(storms, volume):
-    """Returns the report's verdict, and the rows of its three tables."""
-    lines = ["storm,hour,rain,flow"]
-    for name, (rain, readings) in enumerate(storms):
-        for hour, reading in enumerate(readings):
-            depth = rain[hour] if hour < len(rain) else 0
-            lines.append(f"{name},{hour},{depth},{'' if reading is None else reading}")
-
-    command = [os.environ["PROGRAM"], "-", "--fractions", "--smooth", f"--background={BACKGROUND}"]
-    command += [f"--volume={volume}", "--predict=" + ",".join(map(str, NEW_RAIN))]
-    report = subprocess.check_output(command, input="\n".join(lines), text=True)
-    verdict, *tables = report.split("\n\n")
-    return verdict, [[row.split() for row in table.splitlines()[2:]] for table in tables]
+    return Storm(name, BACKGROUND, rain + [0] * (len(response) - 1), readings)
 
 
 def audit(seed, storm_count, wet_hours, hours, wrong_share):
     rng = random.Random(seed)
     truth = [Fraction(max(rng.randint(-300, 999), 0), 1000) for _ in range(hours)]
     truth[hours // 3] += 1
-    storms = [make_storm(rng, truth, wet_hours, wrong_share) for _ in range(storm_count)]
+    storms = [make_storm(rng, str(name), truth, wet_hours, wrong_share) for name in range(storm_count)]
 
-    verdict, (response_rows, error_rows, predicted_rows) = run(storms, sum(truth))
+    options = ["--fractions", "--smooth", f"--background={BACKGROUND}", f"--volume={sum(truth)}"]
+    run = harness.fit(storms, *options, "--predict=" + ",".join(map(str, NEW_RAIN)))
+    response_rows, error_rows, predicted_rows = run.tables()
     response = [Fraction(row[1]) for row in response_rows]
-    errors = [error(*storm, response) for storm in storms]
+    errors = [error(storm, response) for storm in storms]
 
     assert len(response) == hours and min(response) >= 0 and sum(response) == sum(truth), seed
     assert [Fraction(row[4]) for row in error_rows] == errors, seed
-    assert verdict.startswith("Fit: exact") == (sum(errors) == 0), seed
-    assert sum(errors) <= sum(error(*storm, truth) for storm in storms), seed
+    assert run.verdict().startswith("Fit: exact") == (sum(errors) == 0), seed
+    assert sum(errors) <= sum(error(storm, truth) for storm in storms), seed
     assert [Fraction(row[1]) for row in predicted_rows] == flows(NEW_RAIN, response), seed
 
     smoothed = [Fraction(row[-1]) for row in response_rows]
     assert min(smoothed) >= 0 and sum(smoothed) == sum(truth) and max(smoothed) <= max(response), seed
-    assert [Fraction(row[-1]) for row in error_rows] == [error(*storm, smoothed) for storm in storms], seed
-    assert sum(errors) <= sum(error(*storm, smoothed) for storm in storms), seed
+    assert [Fraction(row[-1]) for row in error_rows] == [error(storm, smoothed) for storm in storms], seed
+    assert sum(errors) <= sum(error(storm, smoothed) for storm in storms), seed
     assert [Fraction(row[-1]) for row in predicted_rows] == flows(NEW_RAIN, smoothed), seed
 
 

@@ -1,10 +1,9 @@
 #!/usr/bin/env python3
 """Runs the built program with --losses on large records."""
-import os
 import random
-import subprocess
 from fractions import Fraction
 
+import harness
 import model
 
 HOURS = 24
@@ -12,16 +11,8 @@ BACKGROUND = Fraction(5)
 VOLUME = Fraction(10)
 
 
-def run(storms, *options):
-    """Returns the report's lines, with one space between a table's columns."""
-    lines = ["storm,hour,rain,flow"]
-    for storm in storms:
-        for hour, (depth, reading) in enumerate(zip(storm.rain, storm.flow)):
-            lines.append(f"{storm.name},{hour},{depth},{'' if reading is None else reading}")
-
-    command = [os.environ["PROGRAM"], "-", "--fractions", f"-b{BACKGROUND}", f"--volume={VOLUME}", *options]
-    report = subprocess.check_output(command, input="\n".join(lines), text=True)
-    return [" ".join(line.split()) for line in report.splitlines()]
+def report(storms, *options):
+    return harness.fit(storms, "--fractions", f"-b{BACKGROUND}", f"--volume={VOLUME}", *options).lines()
 
 
 def make_storm(rng, name, method):
@@ -40,13 +31,13 @@ for method in ["constant", "initial", "proportional"]:
     rng = random.Random(method)
     storms = [make_storm(rng, str(name), method) for name in range(20)]
     net_storms, loss_lines = model.take_out_losses(storms, method, VOLUME, str)
-    by_hand = run(net_storms)
+    by_hand = report(net_storms)
     notes_end = by_hand.index("")
-    assert run(storms, f"--losses={method}") == by_hand[:notes_end] + loss_lines + by_hand[notes_end:], method
+    assert report(storms, f"--losses={method}") == by_hand[:notes_end] + loss_lines + by_hand[notes_end:], method
 
 # One gap fills a long record. It's bridged at a steady rise, which carries off a quarter of the rain.
 ROWS = 200_000
 level = BACKGROUND + VOLUME
 storm = model.Storm("long", BACKGROUND, [4] * ROWS, [level] + [None] * (ROWS - 2) + [level])
 for method, loss in [("constant", 3), ("initial", 3 * ROWS), ("proportional", Fraction(3, 4))]:
-    assert f"long {4 * ROWS} {ROWS} {loss} {ROWS - 2}" in run([storm], f"--losses={method}"), method
+    assert f"long {4 * ROWS} {ROWS} {loss} {ROWS - 2}" in report([storm], f"--losses={method}"), method

@@ -3,32 +3,20 @@
 
 Without --hours, the response is as long as the record, and nearly all of it is zero.
 """
-import os
 import random
-import resource
-import subprocess
 from fractions import Fraction
 
+import harness
 import model
 
 BACKGROUND = 5
 MAX_SECONDS = 5  # of processor time, on all cores together
 
 
-def run(rain, flow, rows, *options, seconds=MAX_SECONDS):
+def report_on(rain, flow, rows, *options, seconds=MAX_SECONDS):
     """Returns the report's lines for one storm, whose river then stays at its background."""
-    lines = ["storm,hour,rain,flow"]
-    for hour in range(rows):
-        depth, reading = rain[hour] if hour < len(rain) else 0, flow[hour] if hour < len(flow) else BACKGROUND
-        lines.append(f"a,{hour},{depth},{'NA' if reading is None else reading}")
-
-    report = subprocess.check_output(
-        [os.environ["PROGRAM"], "-", f"-b{BACKGROUND}", *options],
-        input="\n".join(lines),
-        text=True,
-        preexec_fn=lambda: resource.setrlimit(resource.RLIMIT_CPU, (seconds, seconds)),
-    )
-    return [" ".join(line.split()) for line in report.splitlines()]
+    storm = model.Storm("a", BACKGROUND, rain + [0] * (rows - len(rain)), flow + [BACKGROUND] * (rows - len(flow)))
+    return harness.fit([storm], f"-b{BACKGROUND}", *options, max_seconds=seconds).lines()
 
 
 # One noisy storm, and a month of steady flow.
@@ -45,7 +33,7 @@ latest = """
     ~0.2458 ~0.1626 ~0.1318 ~0.1003 ~0.0819 ~0.0561 ~0.0404 ~0.0276 ~0.0230 ~0.0161 ~0.0104
 """.split()
 rain = [1.8, 7.3, 9.8, 0.9, 3.3, 1.6]
-assert run(rain, flow, 720, "--area=36") == [
+assert report_on(rain, flow, 720, "--area=36") == [
     "Fit: approximate, by least total absolute error.",
     "Division didn't work: it leaves a remainder, so the readings disagree or the response is too short (see --hours).",
     "Note: several responses fit equally well. The earliest is chosen, and the latest is beside it.",
@@ -61,10 +49,10 @@ assert run(rain, flow, 720, "--area=36") == [
 ]
 
 # The same storm, and a year of steady flow.
-assert run(rain, flow, 8760, "--area=36", seconds=4 * MAX_SECONDS)[-1] == "a 5.0000 8760 0 0.7400"
+assert report_on(rain, flow, 8760, "--area=36", seconds=4 * MAX_SECONDS)[-1] == "a 5.0000 8760 0 0.7400"
 
 # Two months of readings that all agree, with one missing.
-assert run([2, 1], [7, 14, 15, 12, 7, 5, None], 1440, "--area=36") == [
+assert report_on([2, 1], [7, 14, 15, 12, 7, 5, None], 1440, "--area=36") == [
     "Fit: exact, by least total absolute error.",
     "Division didn't work: no storm has enough readings in a row from its first rain.",
     "",
@@ -104,5 +92,5 @@ for gaps, draw_gaps in GAPS.items():
 
         options = [f"--volume={sum(response) * (2 if flaw in ['volume', 'hours'] else 1)}"]
         options += [f"--hours={ROWS - 40}"] if flaw == "hours" else []
-        report = run(rain, flow, ROWS, *options)
+        report = report_on(rain, flow, ROWS, *options)
         assert flaw != "none" or report[0].startswith("Fit: exact")

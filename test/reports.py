@@ -3,9 +3,9 @@
 import itertools
 import os
 import random
-import subprocess
 from fractions import Fraction
 
+import harness
 import model
 
 FEATURES = ["decimals", "area", "hours", "own background", "dry start", "cut short", "gaps", "noise"]
@@ -72,7 +72,7 @@ def add_losses(rng, storm, method):
         storm.loss = any_loss(rng, method)
 
 
-def as_csv(rng, storms, background):
+def scrambled_csv(rng, storms, background):
     """Mixes the storms' rows, and returns the text and the storms in the order that they appear."""
     rows = {}
     for storm in storms:
@@ -118,7 +118,7 @@ def compare(features, seed, method=None):
     if method:
         for storm in storms:
             add_losses(rng, storm, method)
-    text, storms = as_csv(rng, storms, background)
+    text, storms = scrambled_csv(rng, storms, background)
 
     options = ["--background", spell(rng, background)]
     volume = sum(truth) if rng.random() < 0.7 else amount(rng, low=1)
@@ -149,8 +149,8 @@ def compare(features, seed, method=None):
             expected = (1, [], f"hydrograph: {refusal}\n")
 
         arguments = options + ["--smooth"] * smooth
-        run = subprocess.run([os.environ["PROGRAM"], "-", *arguments], input=text, text=True, capture_output=True)
-        printed = (run.returncode, [" ".join(line.split()) for line in run.stdout.splitlines()], run.stderr)
+        run = harness.run(text, *arguments)
+        printed = (run.exit_code, run.lines(), run.stderr)
         assert printed == expected, f"\n{arguments}\n{text}\nprinted  {printed}\nexpected {expected}"
         return run.stdout + run.stderr
 
@@ -171,6 +171,5 @@ for method in [None] + METHODS:
 # A report that can't be written isn't taken for a success.
 if os.path.exists("/dev/full"):
     with open("/dev/full", "w") as full:
-        command = [os.environ["PROGRAM"], "-", "-b0"]
-        run = subprocess.run(command, input=b"storm,hour,rain,flow\na,0,1,1", stdout=full, stderr=subprocess.PIPE)
-    assert run.returncode == 3 and b"the output was lost" in run.stderr, run
+        run = harness.run("storm,hour,rain,flow\na,0,1,1", "-b0", stdout=full)
+    assert run.exit_code == 3 and "the output was lost" in run.stderr, run

@@ -3,12 +3,11 @@
 
 Few values and many gaps make ties common, and also corners where many readings meet without one.
 """
-import os
 import random
-import subprocess
 from collections import Counter
 from fractions import Fraction
 
+import harness
 import model
 
 
@@ -23,16 +22,10 @@ def make_storm(rng, name, hours):
 
 def printed_responses(storms, hours, volume):
     """Returns the columns of the response's table, and whether there's a note on ties."""
-    lines = ["storm,hour,rain,flow"]
-    for storm in storms:
-        for hour, (depth, reading) in enumerate(zip(storm.rain, storm.flow)):
-            lines.append(f"{storm.name},{hour},{depth},{'' if reading is None else reading}")
-
-    command = [os.environ["PROGRAM"], "-", "--fractions", "-b1", f"--hours={hours}", f"--volume={volume}"]
-    report = subprocess.check_output(command, input="\n".join(lines), text=True)
-    verdict, table, _ = report.split("\n\n")
-    rows = [map(Fraction, row.split()[1:]) for row in table.splitlines()[2:]]
-    return [list(column) for column in zip(*rows)], "several responses fit equally well" in verdict
+    run = harness.fit(storms, "--fractions", "-b1", f"--hours={hours}", f"--volume={volume}")
+    response_rows, _ = run.tables()
+    rows = [map(Fraction, row[1:]) for row in response_rows]
+    return [list(column) for column in zip(*rows)], "several responses fit equally well" in run.verdict()
 
 
 tried = Counter()
