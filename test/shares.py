@@ -3,62 +3,50 @@
 
 It compares two runs' processor time, so the machine's speed doesn't matter.
 """
-import math
-import os
 import random
-import resource
-import subprocess
+from dataclasses import replace
 from fractions import Fraction
 
+import harness
+import samples
+
+OPTIONS = ["-b5", "--area=36"]  # the samples' background and volume
 MAX_SLOWDOWN = 3
 
-
-def make_storms(rng, count, wet_hours, hours):
-    """Returns each storm's gauge rain, the share of it that runs off, and its readings with 2% noise."""
-    shape = [(hour + 0.5) ** 2 * math.exp(-10 * hour / hours) for hour in range(hours)]
-    response = [10 * flow / sum(shape) for flow in shape]
-    storms = []
-    for _ in range(count):
-        rain = [rng.randint(1, 99) / 10 for _ in range(wet_hours)] + [0] * (hours - 1)
-        share = rng.uniform(0.3, 1)
-        runoff = [
-            share * sum(rain[hour - lag] * response[lag] for lag in range(min(hours, hour + 1)))
-            for hour in range(len(rain))
-        ]
-        storms.append((rain, share, [f"{5 + flow * rng.gauss(1, 0.02):.2f}" for flow in runoff]))
-    return storms
+# The model is too slow for eighty storms, so this total is the program's own. It was recorded before
+# proportional losses were sped up, to show that speed doesn't change the answer. It only holds for
+# these very storms, so it has to be recorded again if they're drawn in another way.
+EIGHTY_STORMS_ERROR = "~511.8246"
 
 
-def timed(storms, *options, gives_losses=False):
-    """Returns the seconds of processor time that a run took, and its report."""
-    lines = ["storm,hour,rain,flow,loss"]
-    for name, (rain, share, readings) in enumerate(storms):
-        loss = 1 - share if gives_losses else ""
-        lines += [f"s{name},{hour},{depth},{readings[hour]},{loss}" for hour, depth in enumerate(rain)]
-
-    command = [os.environ["PROGRAM"], "-", "-b5", "--area=36", *options]
-    before = resource.getrusage(resource.RUSAGE_CHILDREN).ru_utime
-    report = subprocess.check_output(command, input="\n".join(lines), text=True)
-    return resource.getrusage(resource.RUSAGE_CHILDREN).ru_utime - before, report
+def storms_with_losses(seed, count, wet_hours, hours):
+    response = samples.smooth_response(hours, decay_hours=hours / 10)
+    return samples.make_storms(random.Random(seed), count, wet_hours, response, noise=0.02, has_losses=True)
 
 
-storms = make_storms(random.Random(1), count=80, wet_hours=12, hours=48)
-usual, _ = timed(storms, "--losses=constant")
-seconds, report = timed(storms, "--losses=proportional")
-assert "Leftover error (total ~511.8246)" in report
-assert seconds <= MAX_SLOWDOWN * usual, f"{seconds:.1f} s, against {usual:.1f} s"
+def without_loss(storm):
+    return replace(storm, loss=None)
+
+
+def with_net_rain(storm):
+    share = Fraction(1 - storm.loss).limit_denominator(1000)
+    return replace(storm, rain=[Fraction(str(depth)) * share for depth in storm.rain], loss=None)
+
+
+storms = [without_loss(storm) for storm in storms_with_losses(seed=1, count=80, wet_hours=12, hours=48)]
+usual = harness.fit(storms, *OPTIONS, "--losses=constant").seconds
+run = harness.fit(storms, *OPTIONS, "--losses=proportional")
+assert f"Leftover error (total {EIGHTY_STORMS_ERROR})" in run.lines()
+assert run.seconds <= MAX_SLOWDOWN * usual, f"{run.seconds:.1f} s, against {usual:.1f} s"
 
 # The shares may be found, given with all of a float's digits, or already taken out of the rain.
 for count, wet_hours, hours in [(20, 12, 48), (40, 24, 36), (160, 6, 24)]:
-    storms = make_storms(random.Random(count), count, wet_hours, hours)
-    net_storms = [
-        ([Fraction(str(depth)) * Fraction(share).limit_denominator(1000) for depth in rain], 1, readings)
-        for rain, share, readings in storms
-    ]
-    usual, _ = timed(storms, "--losses=constant")
+    given = storms_with_losses(count, count, wet_hours, hours)
+    storms = [without_loss(storm) for storm in given]
+    usual = harness.fit(storms, *OPTIONS, "--losses=constant").seconds
     times = {
-        "found": timed(storms, "--losses=proportional")[0],
-        "given": timed(storms, "--losses=proportional", gives_losses=True)[0],
-        "net": timed(net_storms)[0],
+        "found": harness.fit(storms, *OPTIONS, "--losses=proportional").seconds,
+        "given": harness.fit(given, *OPTIONS, "--losses=proportional").seconds,
+        "net": harness.fit([with_net_rain(storm) for storm in given], *OPTIONS).seconds,
     }
     assert max(times.values()) <= MAX_SLOWDOWN * usual, f"{count} storms: {times}, against {usual:.1f} s"
