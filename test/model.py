@@ -207,10 +207,20 @@ def least_loss(rain, method, depth):
     return min(loss for loss in losses if loss >= 0 and sum(net_rain(rain, method, loss)) == depth)
 
 
+@dataclass
+class Loss:
+    """The defaults are for a storm that isn't measured, since it has a given loss or no rain."""
+
+    amount: Fraction
+    bridged: int = 0  # hours
+    exceeds_rain: bool = False  # more ran off than fell
+    ends_high: bool = False
+    falls_low: bool = False
+
+
 def find_loss(storm, method, volume):
-    """Returns the loss, the hours bridged, and whether it ran off more than fell, ends high and falls low."""
     if storm.loss is not None or not any(storm.rain):
-        return storm.loss or Fraction(0), 0, False, False, False
+        return Loss(storm.loss or Fraction(0))
     if storm.flow[-1] is None:
         raise Refusal(
             f"the loss of storm {storm.name} can't be found, since its last reading is missing; "
@@ -228,12 +238,12 @@ def find_loss(storm, method, volume):
     terms = [rises[hour] if hour in rises else bridged(hour) for hour in hours]
     depth = max(Fraction(0), sum(terms) / volume)
     exceeds_rain = depth > sum(storm.rain)
-    return (
-        Fraction(0) if exceeds_rain else least_loss(storm.rain, method, depth),
-        sum(hour not in rises for hour in hours),
-        exceeds_rain,
-        rises[hours[-1]] > max(rises[hour] for hour in hours if hour in rises) / 10,
-        -10 * sum(term for term in terms if term < 0) > sum(term for term in terms if term > 0),
+    return Loss(
+        amount=Fraction(0) if exceeds_rain else least_loss(storm.rain, method, depth),
+        bridged=sum(hour not in rises for hour in hours),
+        exceeds_rain=exceeds_rain,
+        ends_high=rises[hours[-1]] > max(rises[hour] for hour in hours if hour in rises) / 10,
+        falls_low=-10 * sum(term for term in terms if term < 0) > sum(term for term in terms if term > 0),
     )
 
 
@@ -241,13 +251,13 @@ def take_out_losses(storms, method, volume, show):
     """Returns the storms with their losses and net rain, and the report's notes and table on them."""
     net_storms, overrun, high, low, rows = [], [], [], [], []
     for storm in storms:
-        loss, bridged, exceeds_rain, ends_high, falls_low = find_loss(storm, method, volume)
-        net = net_rain(storm.rain, method, loss)
-        net_storms.append(replace(storm, rain=net, loss=loss))
-        overrun += [storm.name] * exceeds_rain
-        high += [storm.name] * ends_high
-        low += [storm.name] * falls_low
-        rows.append(f"{storm.name} {show(sum(storm.rain))} {show(sum(net))} {show(loss)} {bridged}")
+        loss = find_loss(storm, method, volume)
+        net = net_rain(storm.rain, method, loss.amount)
+        net_storms.append(replace(storm, rain=net, loss=loss.amount))
+        overrun += [storm.name] * loss.exceeds_rain
+        high += [storm.name] * loss.ends_high
+        low += [storm.name] * loss.falls_low
+        rows.append(f"{storm.name} {show(sum(storm.rain))} {show(sum(net))} {show(loss.amount)} {loss.bridged}")
 
     remarks = [
         ("ran off more than their rain, so they have no loss", overrun),
