@@ -1,6 +1,7 @@
 #!/usr/bin/env python3
 """Runs the built program with --losses on large records."""
 import random
+from dataclasses import replace
 from fractions import Fraction
 
 import harness
@@ -31,7 +32,7 @@ for method in ["constant", "initial", "proportional"]:
     rng = random.Random(method)
     storms = [make_storm(rng, str(name), method) for name in range(20)]
     net_storms, loss_lines = model.take_out_losses(storms, method, VOLUME, str)
-    by_hand = report(net_storms)
+    by_hand = report([replace(storm, loss=None) for storm in net_storms])
     notes_end = by_hand.index("")
     assert report(storms, f"--losses={method}") == by_hand[:notes_end] + loss_lines + by_hand[notes_end:], method
 
