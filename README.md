@@ -1,14 +1,24 @@
 # River response from storms
 
-`hydrograph` recovers a river's unit hydrograph, the flow that follows one unit of rain over
-successive hours, from the records of several storms. It tries polynomial division first. If that
-doesn't work, it finds the nonnegative response with the least total absolute error, in exact
-fractions.
+`hydrograph` works out how a river responds to rain, and predicts its flow for a storm that hasn't
+happened yet. You give it the hourly rain and flow of several past storms, the river's steady
+background flow and the catchment's area. It finds the river's unit hydrograph, here called its
+*response*, which is the flow that one unit of rain adds in each of the hours that follow.
+
+The program tries polynomial division first. If that doesn't work, as when the storms disagree, it
+finds the response with the least total absolute error. It works in exact fractions, and it leaves a
+missing reading out of the fit. The response is never negative, and it carries exactly the volume of
+one unit of rain.
+
+## Fitting a response
+Run these commands from the project's top folder. They build the program, fit the three storms in
+[examples/storms.csv](examples/storms.csv), and predict the flow for three hours with 2, 0 and 1.5 mm
+of rain.
 
     stet build -o tmp/hydrograph
     tmp/hydrograph examples/storms.csv --background 5 --area 36 --predict 2,0,1.5
 
-prints
+The program prints this report:
 
     Fit: approximate, by least total absolute error.
     Division didn't work: it leaves a remainder, so the readings disagree or the response is too short (see --hours).
@@ -34,6 +44,11 @@ prints
        3  15.0000
        4   9.5000
        5   8.0000
+
+The first line calls the fit exact only if it reproduces every reading. Here it doesn't, since October
+disagrees a little with the other storms. In the response, hour 0 is the hour in which the rain falls.
+A storm's leftover error is the sum of the distances from its readings to the modeled flow. Before you
+rely on the prediction, read [what can mislead you](#what-can-mislead-you).
 
 ## The records
 Give a CSV file, or `-` for standard input, with a row for every hour of every storm, as in
@@ -64,36 +79,41 @@ storm is still running off, give both storms one name, and the fit will separate
 | `--smooth` | a [smoothed](#smoothing) response, with its errors and its prediction, beside the fitted one |
 | `--fractions` | exact fractions, in place of four decimal places with `~` on what's rounded |
 
-Give `--hours` if the river never settles before more rain falls or the record ends, or if it stays
-above its background through dry spells that are much longer than the response.
-
 The exit code is 0 for a fit, exact or not, 1 for records that can't be used, 2 for a wrong option
 or an unreadable file, and 3 if the output was lost.
 
-The records can't settle the true area or background, so the fit takes yours as given, and a wrong one
-can predict a false flood. A note says if the readings, all together, show under half or over twice
-the modeled runoff. Otherwise each storm is checked by itself. Over its hours that have a reading, its
-flow less its background is summed, and so is the runoff that the fitted response gives. A note names
-the storm if the sums differ by more than a tenth of the modeled one, unless that's 0. This uses the
-earliest response in a tie, never the smoothed one, and net rain with `--losses`. **A smaller mistake
-gets no note, and can still move the peak:** in the first example, `--area 39` raises the predicted
-peak from 15 to 16.25.
+## What can mislead you
+### A wrong area or background
+The records can't settle the true area or background, so the fit takes yours as given, and never
+guesses them from the readings. **A wrong one can predict a false flood.** Two notes warn of this:
+- One appears if the readings, all together, show under half or over twice the modeled runoff.
+- Otherwise each storm is checked by itself. Over its hours that have a reading, its flow less its
+  background is summed, and so is the runoff that the fitted response gives. A note names the storm if
+  the sums differ by more than a tenth of the modeled one, unless that's 0. This uses the earliest
+  response in a tie, never the smoothed one, and net rain with `--losses`.
 
-In a tie, the earliest and the latest response aren't the ends of a range. Another that ties may have
-a higher peak than both, and so may its prediction.
+**A smaller mistake gets no note, and can still move the peak.** In the first example, `--area 39`
+raises the predicted peak from 15 to 16.25.
 
-Division is quick. On four cores, fitting twenty storms that disagree took half a second for a
-response of 48 hours, 1.5 seconds for 72 hours, 6 for 120 and 70 for 240. Rain with 17 digits takes
-about three times as long as rain with one decimal place.
+### Ties
+Several responses may fit equally well. A note then says so, and the program chooses the earliest,
+which has the most flow in hour 0, then in hour 1, and so on. The report shows the latest beside it.
+**Those two aren't the ends of a range.** Another response that ties may have a higher peak than both,
+and so may its prediction.
 
-Hours at or below the background add little. One storm and two months of them take under a second,
-with or without gaps, and a year takes 2 to 5 seconds. But a month of steady flow just above the
-background is fitted as runoff, and without `--hours` that takes several minutes.
+### The response's length
+The default length comes from the dry hours in the records. Give `--hours` if the river never settles
+before more rain falls or the record ends, or if it stays above its background through dry spells that
+are much longer than the response. A note lists any hours of the response that no reading covers, since
+they take any spare volume.
+
+[Losses](#losses) and [smoothing](#smoothing) have warnings of their own, below.
 
 ## Losses
-Much of the rain in a gauge never runs off. With `--losses`, the `rain` column and `--predict` are
-gauge rain, and each storm has one loss that turns it into net rain. Everything else, including the
-default length and the limit on `--hours`, then works on net rain.
+Much of the rain in a gauge never runs off. Without `--losses`, the program takes it that all of the
+rain does. With `--losses`, the `rain` column and `--predict` are gauge rain, and each storm has one
+loss that turns it into net rain. Everything else, including the default length and the limit on
+`--hours`, then works on net rain.
 
 | Method | The loss is |
 |-|-|
@@ -102,12 +122,13 @@ default length and the limit on `--hours`, then works on net rain.
 | `proportional` | a share, from 0 to 1, that comes off every hour |
 
 A storm's runoff depth is the sum of its flow less its background, from its first gauge rain to its
-last row, divided by the volume. Its loss is the least that leaves exactly that depth of net rain, or 0
-if more ran off than fell.
+last row, divided by the volume. A negative depth counts as 0. The storm's loss is the least that leaves
+exactly that depth of net rain. The loss is 0 if no rain fell, or if more ran off than the rain that did
+fall, in which case a note names the storm.
 
     tmp/hydrograph examples/gauge.csv -b 5 --area 36 --losses constant --predict 3.5,1,3
 
-prints
+That command prints this report:
 
     Fit: exact, by polynomial division.
 
@@ -139,7 +160,7 @@ prints
        5   8.0000
        6   5.0000
 
-A loss is only as good as that sum:
+A loss is only as good as the sum that gives the runoff depth, which can go wrong in five ways:
 - **A gap** is bridged by a straight line between the readings on either side, and `bridged` counts
   those hours. A gap over the peak cuts it off, so the loss comes out too large. One in the tail, where
   the flow curves below the line, makes it too small. The bridge is only for the sum, and is never fitted.
@@ -155,14 +176,6 @@ A loss is only as good as that sum:
 - **A volume or background that's too large** also makes the losses too large, and there may be no
   note, since the net rain is made to match the runoff.
 
-Losses are quick to find, and slow the fit only a little. On four cores, storms that disagree took:
-
-| Storms | Response | Net rain given | `initial` | `constant` | `proportional` |
-|-|-|-|-|-|-|
-| 20 | 48 hours | 0.4 s | 0.4 s | 0.5 s | 0.5 s |
-| 20 | 72 hours | 1.2 s | 1.0 s | 1.6 s | 1.5 s |
-| 80 | 48 hours | 1.7 s | 1.2 s | 2.1 s | 2.6 s |
-
 ## Smoothing
 Noisy readings give a saw-toothed response. `--smooth` shows a smoothed one beside it, in which each
 hour's flow is a quarter of the fitted flow in the hour before, half of its own and a quarter of that in
@@ -171,7 +184,7 @@ would fall outside the response, so it still carries exactly one unit of rain: 4
 
     tmp/hydrograph examples/storms.csv -b 5 --area 36 --smooth --predict 2,0,1.5
 
-prints
+That command prints this report:
 
     Fit: approximate, by least total absolute error.
     Division didn't work: it leaves a remainder, so the readings disagree or the response is too short (see --hours).
@@ -204,6 +217,24 @@ flow an hour each way, so the river may seem to rise an hour early.
 
 The `smoothed` errors show what it costs. The lines on the fit, the notes and the total error still
 speak of the fitted response. In a tie, it's the earliest response that's smoothed.
+
+## How long it takes
+Division is quick, but the search for the closest fit slows as the response gets longer. On four cores,
+fitting twenty storms that disagree took half a second for a response of 48 hours, 1.5 seconds for 72
+hours, 6 for 120 and 70 for 240. Rain with 17 digits takes about three times as long as rain with one
+decimal place.
+
+Hours at or below the background add little. One storm and two months of them take under a second,
+with or without gaps, and a year takes 2 to 5 seconds. But **a month of steady flow just above the
+background** is fitted as runoff, and without `--hours` that takes several minutes.
+
+Losses are quick to find, and slow the fit only a little. On four cores, storms that disagree took:
+
+| Storms | Response | Net rain given | `initial` | `constant` | `proportional` |
+|-|-|-|-|-|-|
+| 20 | 48 hours | 0.4 s | 0.4 s | 0.5 s | 0.5 s |
+| 20 | 72 hours | 1.2 s | 1.0 s | 1.6 s | 1.5 s |
+| 80 | 48 hours | 1.7 s | 1.2 s | 2.1 s | 2.6 s |
 
 ## What's proved and what's tested
 The proofs start from the records as they were read, and end at the exact fractions that the report
