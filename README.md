@@ -237,54 +237,18 @@ Losses are quick to find, and slow the fit only a little. On four cores, storms 
 | 80 | 48 hours | 1.7 s | 1.2 s | 2.1 s | 2.6 s |
 
 ## What's proved and what's tested
-The proofs start from the records as they were read, and end at the exact fractions that the report
-is given, all in your own units. Reading the file and printing the report are mostly only tested, and
-nothing is proved about how long a run takes. With `--losses`, the rules on the fit and on smoothing
-are about the net rain.
+In short, the errors, the predictions, each storm's loss and the smoothing are proved to follow their
+rules. The search for the closest response isn't proved, but its answer is checked on every run.
+Reading the file and printing the report are mostly only tested, and nothing is proved about how long
+a run takes.
 
-**Proved of the fit:**
-- A fit is called exact if, and only if, it reproduces every reading. Its total error is zero then,
-  and only then.
-- A storm's leftover error is the sum of the distances from its readings to the flow that its rain,
-  its background and the response give. The total is the sum of those errors, and the counts of
-  readings and missing ones are right.
-- The storms that are found to have run off over a tenth more or less than modeled are exactly those
-  that the rule above gives, in order.
-- A missing reading adds nothing to any error, including the one that's minimized.
-- A prediction is `--background` plus the response to each hour's rain, until all of it has run off.
-  It's never below `--background`. The same goes for the latest response's prediction, in a tie.
-- With `--hours`, the response has that length. The fit doesn't refuse the records if some reading was
-  taken in an hour with rain, and some record runs that long from its first rain.
-- Without `--hours`, the response lasts through every dry spell that follows rain. The fit doesn't
-  refuse the records if some reading was taken during or after rain.
+The proofs start from the records as they were read, and end at the exact fractions that the report is
+given, all in your own units. With `--losses`, the rules on the fit and on smoothing are about the net
+rain.
 
-**Proved of `--losses`:**
-- Net rain is the gauge rain less the loss, as its method says, and in every hour it's between 0 and the
-  gauge rain. The same goes for the rain in `--predict`. A storm's totals of gauge and net rain are right.
-- A storm's readings are left as they were, so a bridged one is still missing.
-- A given loss is the one that's used. Any other is the least that leaves exactly the storm's runoff
-  depth, with gaps bridged as above and a negative depth taken as 0. It's 0 if there's no rain, or if
-  the depth is more than the rain.
-- For a storm with rain and no given loss, the count of bridged hours is right, and so is whether it ran
-  off more than its rain, ends high or falls well below its background. Other storms aren't checked:
-  they show 0 bridged hours and get none of those three notes, whatever their readings.
-- Records are refused for a missing last reading if, and only if, a storm with rain and no given loss
-  has one.
-
-**Proved of `--smooth`:**
-- The smoothed response follows the rule above from the fitted one, or from the earliest in a tie, and
-  has the same hours. It's never negative, and carries exactly the given volume.
-- The smoothed errors and prediction follow from the smoothed response, just as the others do from the
-  fitted one. That prediction is never below `--background` either.
-- Smoothing is done if, and only if, it's asked for. The fit's results and refusals are the same with
-  it as without.
-
-**Proved of single steps in reading:**
-- An amount is never read as negative, and a cell that's marked as missing gives no number.
-- Adding a row to a storm keeps its rain and flow in step.
-- The volume from `--area` is the area divided by 3.6.
-
-**Checked on every run,** by checks that are proved to let no wrong answer through:
+### The fit
+These rules are **checked on every run,** by checks that are proved to let no wrong answer through. If
+one failed, the program would panic and print no response.
 - The response is never negative, and carries exactly the given volume.
 - No other such response of that length has less total error.
 - If no tie is found, every other such response has more error.
@@ -292,29 +256,93 @@ are about the net rain.
   is earlier than the first, or later than the second.
 - Scaling the records to whole numbers loses nothing.
 
-If one of those checks failed, the program would panic and print no response.
+These are **proved:**
+- A fit is called exact if, and only if, it reproduces every reading. Its total error is zero then,
+  and only then.
+- A missing reading adds nothing to any error, including the one that's minimized.
+- A storm's leftover error is the sum of the distances from its readings to the modeled flow. The total
+  is the sum of those errors, and the counts of readings and missing ones are right.
+- A prediction is `--background` plus the response to each hour's rain, until all of it has run off.
+  It's never below `--background`. The same goes for the latest response's prediction, in a tie.
+- The storms that are found to have run off over a tenth more or less than modeled are exactly those
+  that [the rule](#a-wrong-area-or-background) gives, in order.
 
-**Only tested:**
-- that the search ends and passes the checks, and that division finds the quotient when there is one
-- the rest of reading the records and options: the value of a number, which storm a row belongs to,
-  and how the steps are put together, including that a blank flow reaches the fit as missing, not as 0
-- that the default length is no longer than it has to be, and the refusals in other cases
-- with `--losses`: that the search for a loss ends, that the new rain's default loss is the median,
-  that storms with net rain aren't refused for having none, and that the fit is handed the net rain
-- the report: that it shows the fractions it's given, how it rounds them, which notes it prints,
-  that they name the storms that were found, its reason why division didn't work, and that `--smooth`
-  only adds columns to it
+It's **only tested** that the search ends and passes the checks, and that division finds the quotient
+when there is one.
+
+### The response's length
+These are **proved:**
+- With `--hours`, the response has that length. The fit doesn't refuse the records if some reading was
+  taken in an hour with rain, and some record runs that long from its first rain.
+- Without `--hours`, the response lasts through every dry spell that follows rain. The fit doesn't
+  refuse the records if some reading was taken during or after rain.
+
+It's **only tested** that the default length is no longer than it has to be. So are the refusals in
+other cases.
+
+### Losses
+These are **proved:**
+- Net rain is the gauge rain less the loss, as its method says, and in every hour it's between 0 and the
+  gauge rain. The same goes for the rain in `--predict`. A storm's totals of gauge and net rain are right.
+- A given loss is the one that's used. Any other follows [the rule](#losses) on the runoff depth, with
+  its gaps bridged.
+- A storm's readings are left as they were, so a bridged one is still missing.
+- For a storm with rain and no given loss, the count of bridged hours is right, and so is whether it ran
+  off more than its rain, ends high or falls well below its background. Other storms aren't checked:
+  they show 0 bridged hours and get none of those three notes, whatever their readings.
+- Records are refused for a missing last reading if, and only if, a storm with rain and no given loss
+  has one.
+
+It's **only tested** that the search for a loss ends, that the new rain's default loss is the median,
+that storms with net rain aren't refused for having none, and that the fit is handed the net rain.
+
+### Smoothing
+These are **proved:**
+- The smoothed response follows [the rule](#smoothing) from the fitted one, or from the earliest in a
+  tie, and has the same hours. It's never negative, and carries exactly the given volume.
+- The smoothed errors and prediction follow from the smoothed response, just as the others do from the
+  fitted one. That prediction is never below `--background` either.
+- Smoothing is done if, and only if, it's asked for. The fit's results and refusals are the same with
+  it as without.
+
+### Reading and printing
+Three single steps in reading are **proved:**
+- An amount is never read as negative, and a cell that's marked as missing gives no number.
+- Adding a row to a storm keeps its rain and flow in step.
+- The volume from `--area` is the area divided by 3.6.
+
+The rest of reading the records and options is **only tested.** That covers the value of a number, which
+storm a row belongs to, and how the steps are put together, including that a blank flow reaches the fit
+as missing and not as 0.
+
+The whole report is **only tested** too. The tests check that it shows the fractions it's given, how it
+rounds them, and its reason why division didn't work. They also check which notes it prints, that those
+name the storms that were found, and that `--smooth` only adds columns.
+
+## Checking it yourself
+These commands prove the claims, and run all of the tests:
+
+    stet prove --thorough
+    stet test --thorough --scripts
 
 The claims on the fit and on smoothing are those of `study` and `smoothing_only_adds` in
 [src/study.stet](src/study.stet), in terms that [src/rules.stet](src/rules.stet) defines. Those on losses
 are the claims of `take_out` in [src/losses.stet](src/losses.stet), in the terms of
 [src/loss_rules.stet](src/loss_rules.stet).
 
-[test/model.py](test/model.py) is a plain version of the command in Python, with a search of its own.
-The built program has to give its whole report on 1,024 cases that mix the options and kinds of
-record, and on 512 more for each method of losses, all with and without `--smooth`. It also has to give
-its ties for responses of up to 12 hours. Responses of 72 hours are audited without it.
-[test/pace.py](test/pace.py) checks that a wrong volume or background doesn't slow the fit much.
-[test/gauge.py](test/gauge.py) checks that twenty storms' gauge rain gives the same fit as their net rain.
-[test/quiet.py](test/quiet.py) holds long, quiet records to a few seconds, and
-[test/shares.py](test/shares.py) holds proportional losses to three times as long as constant ones.
+A module's tests are beside it in src/. [src/main.tests](src/main.tests) runs this page's examples, and
+[src/command/](src/command) has the other tests of the whole command, with a file for each topic.
+
+The scripts in test/ run the built program, by way of [test/harness.py](test/harness.py). Some compare
+it with [test/model.py](test/model.py), a plain version of the command in Python that has a search of
+its own.
+
+| Script | What it checks |
+|-|-|
+| [reports.py](test/reports.py) | The whole report is the model's, on 1,024 cases that mix the options and kinds of record, and on 512 more for each method of losses, all with and without `--smooth`. |
+| [ties.py](test/ties.py) | The ties are the model's, for responses of up to 12 hours. |
+| [audit.py](test/audit.py) | The errors and predictions follow from responses of up to 72 hours, by arithmetic that isn't the model's. |
+| [gauge.py](test/gauge.py) | Twenty storms' gauge rain gives the same fit as their net rain. |
+| [pace.py](test/pace.py) | A wrong volume or background doesn't slow the fit much. |
+| [quiet.py](test/quiet.py) | Long, quiet records take only a few seconds. |
+| [shares.py](test/shares.py) | Proportional losses take at most three times as long as constant ones. |
