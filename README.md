@@ -110,7 +110,7 @@ they take any spare volume.
 [Losses](#losses) and [smoothing](#smoothing) have warnings of their own, below.
 
 ## Losses
-Much of the rain in a gauge never runs off. Without `--losses`, the program takes it that all of the
+Much of the rain in a gauge never runs off. Without `--losses`, the program assumes that all of the
 rain does. With `--losses`, the `rain` column and `--predict` are gauge rain, and each storm has one
 loss that turns it into net rain. Everything else, including the default length and the limit on
 `--hours`, then works on net rain.
@@ -123,8 +123,8 @@ loss that turns it into net rain. Everything else, including the default length 
 
 A storm's runoff depth is the sum of its flow less its background, from its first gauge rain to its
 last row, divided by the volume. A negative depth counts as 0. The storm's loss is the least that leaves
-exactly that depth of net rain. The loss is 0 if no rain fell, or if more ran off than the rain that did
-fall, in which case a note names the storm.
+exactly that depth of net rain. A storm with no rain has no loss. Nor does one that ran off more than
+its rain, and a note names it.
 
     tmp/hydrograph examples/gauge.csv -b 5 --area 36 --losses constant --predict 3.5,1,3
 
